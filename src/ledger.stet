@@ -1,0 +1,125 @@
+// Who holds each coin, and how it got there. `Ledger.pay` is the only way to move a coin.
+import ./folk { Good, Person, person_count }
+
+pub const coin_count = 24
+
+pub type CoinId = Int where 0 <= it < coin_count
+pub type Amount = Int where 1 <= it <= coin_count
+pub type Holder = villager(Person) | toll_box
+
+// A sale `is_tight` if the buyer had no coin to spare, so that it needed each one that was paid.
+pub type Reason = sale(good: Good, is_tight: Bool) | toll | festival | repair
+
+// Payments are numbered from 1, in the order that they were made.
+pub data Payment { number: Int, day: Int, from: Holder, to: Holder, amount: Amount, reason: Reason }
+
+pub type Coin {
+  pub readonly first_holder: Holder,
+  pub readonly holder: Holder,
+  // The screen copies the whole game for every frame, so what grows without end is shared.
+  pub readonly history: Frozen<List<Payment>>,
+}
+  claim is_chain(@first_holder, @history.value, @holder)
+
+// Each payment was made by whoever received the one before it, to somebody else.
+spec fn is_chain(first: Holder, history: [Payment], last: Holder) -> Bool {
+  last == holder_after(first, history, history.size) and every i in 0..history.size {
+    history[i].from == holder_after(first, history, i) and history[i].to != history[i].from
+  }
+}
+
+spec fn holder_after(first: Holder, history: [Payment], payments: Int) -> Holder {
+  if 0 < payments <= history.size { history[payments - 1].to } else { first }
+}
+
+fn Coin.new(holder: Holder) -> Coin {
+  Coin { first_holder: holder, holder, history: Frozen.of(List<Payment>()) }
+}
+
+fn Coin.hand_over(edit self, payment: Payment) {
+  require payment.from == @holder and payment.to != @holder
+
+  @history.edit_value(history => history.push(payment))
+  @holder = payment.to
+}
+
+// The number of the payment that brought the coin to its holder, or 0 if it has never moved.
+fn Coin.arrival(self) -> Int { @history.last()?.number else 0 }
+
+pub type Ledger { pub readonly coins: List<Coin>, pub readonly payment_count: Int }
+  claim @coins.size == coin_count
+
+// Each villager starts with two coins, and the rest are in the toll box.
+pub fn Ledger.new() -> Ledger {
+  coins = List.filled_by(
+    coin_count,
+    id => Coin.new(if id < 2 * person_count { :villager(Person.all[id / 2]) } else { :toll_box }),
+  )
+  Ledger { coins, payment_count: 0 }
+}
+
+pub fn Ledger.balance(self, holder: Holder) -> Size { @coins.count(coin => coin.holder == holder) }
+
+// A holder's coins, from the bottom of the purse to the top.
+pub fn Ledger.purse(self, holder: Holder) -> List<CoinId> {
+  var ids = List<CoinId>()
+  for id in 0..coin_count {
+    if @coins[id].holder == holder { ids.push(id) }
+  }
+
+  ids.sorted_by(id => @coins[id].arrival())
+}
+
+// People pay from the top of the purse, so a hoard is made of the coins that have lain longest.
+fn top_coin(coins: [Coin], holder: Holder) -> Size? {
+  claim (result is none) == (coins.count(coin => coin.holder == holder) == 0)
+  claim if result is some(id) { id < coins.size and coins[id].holder == holder }
+
+  var top: Size? = none
+  for id, coin in coins {
+    if coin.holder != holder { continue }
+    if top is some(best) and coins[best].arrival() > coin.arrival() { continue }
+    top = id
+  }
+
+  top
+}
+
+pub fn Ledger.pay(edit self, day: Int, from: Holder, to: Holder, amount: Amount, reason: Reason) {
+  require from != to and amount <= @balance(from)
+
+  // Exactly that many coins go from the payer to the payee, and nobody else's purse changes.
+  claim @balance(from) == (old self).balance(from) - amount
+  claim @balance(to) == (old self).balance(to) + amount
+  claim every other: Holder {
+    other == from or other == to or @balance(other) == (old self).balance(other)
+  }
+
+  // A coin that moves gets this payment at the end of its history, and the others are untouched.
+  claim every id in 0..coin_count {
+    is_kept_or_paid((old @coins)[id], @coins[id], Payment {
+      number: @payment_count,
+      day,
+      from,
+      to,
+      amount,
+      reason,
+    })
+  }
+
+  @payment_count += 1
+  payment = Payment { number: @payment_count, day, from, to, amount, reason }
+  for _ in 0..amount {
+    id = top_coin(@coins, from) else panic("the payer has enough coins")
+    @coins[id].hand_over(payment)
+  }
+}
+
+spec fn is_kept_or_paid(before: Coin, after: Coin, payment: Payment) -> Bool {
+  after.first_holder == before.first_holder
+    and if after.holder == before.holder {
+      after.history.value == before.history.value
+    } else {
+      after.holder == payment.to and after.history.value == before.history.value + [payment]
+    }
+}

@@ -1,0 +1,35 @@
+const ada: Holder = :villager(:ada)
+const cleo: Holder = :villager(:cleo)
+const edie: Holder = :villager(:edie)
+
+test "each villager starts with two coins, and the toll box with four" {
+  ledger = Ledger.new()
+  expect Person.all.all(person => ledger.balance(:villager(person)) == 2)
+  expect ledger.balance(:toll_box) == 4
+}
+
+test "the coin that came last is spent first, and remembers its way" {
+  var ledger = Ledger.new()
+  ledger.pay(0, ada, cleo, 1, :sale(:eggs, false))
+  ledger.pay(1, cleo, edie, 1, :sale(:baskets, false))
+  expect ledger.purse(ada) == [0] and ledger.purse(cleo) == [4, 5]
+  expect ledger.purse(edie) == [8, 9, 1]
+  expect ledger.coins[1].history.map(payment => (payment.from, payment.to))
+    == [(ada, cleo), (cleo, edie)]
+}
+
+type Party = Int where 0 <= it <= 2
+type Few = Int where 1 <= it <= 4
+
+test "purses agree with plain stacks of coins" (payments: List<(Party, Party, Few)>) {
+  holders = [ada, cleo, Holder.toll_box]
+  var ledger = Ledger.new()
+  var stacks: List<List<CoinId>> = [[0, 1], [4, 5], [20, 21, 22, 23]]
+  for (from, to, amount) in payments {
+    if from == to or amount > stacks[from].size { continue }
+    ledger.pay(0, holders[from], holders[to], amount, :toll)
+    paid = stacks[from].split_off(stacks[from].size - amount)
+    stacks[to].extend(paid.sorted())
+    expect holders.map(holder => ledger.purse(holder)) == stacks
+  }
+}
