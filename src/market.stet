@@ -1,0 +1,109 @@
+// A market day: where shoppers go, and what happens when they get there.
+part of village
+
+// A shopper will walk this many pitches farther for something that has run out than for a spare.
+const detour_for_a_lack = 4
+
+// What a shopper is doing, and at whose stall. `wait` means that they want something, but can't
+// see a way to get it.
+pub type Errand = buy(Person) | look(Person) | wait | done
+
+fn Village.open_market(edit self) {
+  for edit seller in @stalls { seller.open() }
+  @phase = :trading(0)
+}
+
+fn Village.close_market(edit self) {
+  for edit seller in @stalls { seller.close() }
+  @send_everyone_home()
+}
+
+fn Village.send_everyone_home(edit self) {
+  for person in Person.all { @shoppers[Int(person)].go_home(@square.pitch_of(person)) }
+}
+
+fn Village.offer(self, buyer: Person, good: Good) -> Size {
+  @household(buyer).offer(good, @coins(buyer))
+}
+
+pub fn Village.errand(self, buyer: Person) -> Errand {
+  // Nobody sets out to buy from a stall that they've never visited.
+  claim if result is :buy(seller) { @shopper(buyer).note(seller) is not none }
+
+  home = @household(buyer)
+  walker = @shopper(buyer)
+  wanted = Good.all.filter(good => @offer(buyer, good) > 0)
+  nearest = wanted
+    .filter_map(good => walker.best_stall(good, @offer(buyer, good), @square, @day))
+    .min_by(
+      seller => distance(walker.at, @square.pitch_of(seller))
+        + if home.kept(seller.good) == 0 { 0 } else { detour_for_a_lack }
+    )
+
+  // A search for something that has run out comes before buying a spare.
+  if nearest is some(seller) and home.kept(seller.good) == 0 { return :buy(seller) }
+  lacking = wanted.filter(good => home.kept(good) == 0)
+  if walker.stall_to_try(lacking, @square, @day) is some(seller) { return :look(seller) }
+  if nearest is some(seller) { return :buy(seller) }
+  if walker.stall_to_try(wanted, @square, @day) is some(seller) { return :look(seller) }
+  if home.lacks().is_empty() { :done } else { :wait }
+}
+
+// The order changes with each turn, so that nobody always gets the last loaf.
+fn Village.trade(edit self) {
+  var order = copy Person.all[..]
+  @rng.shuffle(edit order)
+  for buyer in order { @take_turn(buyer) }
+}
+
+fn Village.take_turn(edit self, buyer: Person) {
+  goal = match @errand(buyer) {
+    :buy(seller) | :look(seller) => seller
+    :wait | :done => buyer
+  }
+
+  @shoppers[Int(buyer)].walk_toward(@square.pitch_of(goal))
+  if @square.seller_at(@shopper(buyer).at) is some(seller) and seller != buyer {
+    @visit(buyer, seller)
+  }
+}
+
+// Shoppers stop at every stall that they pass, and buy there if they know of nowhere better.
+fn Village.visit(edit self, buyer: Person, seller: Person) {
+  proved require @shopper(buyer).at == @square.pitch_of(seller)
+
+  was_seen_today = @shopper(buyer).note(seller)?.day == @day
+  @shoppers[Int(buyer)].look(@square, @stalls, @day)
+  offer = @offer(buyer, seller.good)
+  shown = @stall(seller)
+  if offer == 0 { return }
+  if shown.stock > 0 and @shopper(buyer).best_stall(seller.good, offer, @square, @day) == seller {
+    return @sell(buyer, seller)
+  }
+
+  // A seller counts each disappointed shopper once, and only at their first visit of the day.
+  if was_seen_today { return }
+  if shown.stock > 0 {
+    @stalls[Int(seller)].miss_sale(:too_dear)
+  } else if offer >= shown.price {
+    @stalls[Int(seller)].miss_sale(:sold_out)
+  }
+}
+
+fn Village.sell(edit self, buyer: Person, seller: Person) {
+  // The buyer is at the stall, and can pay without touching their hoard.
+  proved require @shopper(buyer).at == @square.pitch_of(seller)
+  proved require @stall(seller).price <= @coins(buyer) - @household(buyer).mood().hoard
+
+  // One item goes one way, and the price on the sign goes the other.
+  claim @stall(seller).stock == (old self).stall(seller).stock - 1
+  claim @household(buyer).kept(seller.good) == (old self).household(buyer).kept(seller.good) + 1
+  claim @coins(buyer) == (old self).coins(buyer) - (old self).stall(seller).price
+  claim @coins(seller) == (old self).coins(seller) + (old self).stall(seller).price
+
+  price = @stall(seller).price
+  is_tight = @household(buyer).spendable(@coins(buyer)) == price
+  @ledger.pay(@day, :villager(buyer), :villager(seller), price, :sale(seller.good, is_tight))
+  @stalls[Int(seller)].sell_one()
+  @households[Int(buyer)].put_away(seller.good)
+}

@@ -1,0 +1,94 @@
+// The whole village, and how its days pass. It uses no ports, so a seed and the player's orders
+// decide everything that happens.
+import arrays
+import random { Rng }
+import ./calendar { Weekday, week_days }
+import ./folk { Good, Person, person_count }
+import ./household { Household }
+import ./ledger { Ledger }
+import ./shopper { Shopper }
+import ./square { Pitch, Square, distance }
+import ./stall { Stall }
+
+part market
+
+// In one turn of a market, each shopper can walk one pitch and buy one item.
+const market_turns = 8
+
+// `trading` counts the turns that have been taken.
+pub type Phase = working | trading(Size) | resting
+
+pub type Village {
+  pub readonly day: Size = 0,
+  pub readonly phase: Phase = :working,
+  pub readonly ledger: Ledger,
+  pub readonly square: Square,
+  market_days: [Bool; week_days] = [false, true, false, false, false, true, false],
+  stalls: [Stall; person_count],
+  households: [Household; person_count],
+  shoppers: [Shopper; person_count],
+  rng: Rng,
+}
+
+pub fn Village.new(seed: Int) -> Village {
+  var rng = random.new(seed)
+  square = Square.scattered(edit rng)
+  Village {
+    ledger: Ledger.new(),
+    square,
+    stalls: [Stall.new(); person_count],
+    households: arrays.filled_by(i => Household.new(Person.all[i])),
+    shoppers: arrays.filled_by(i => Shopper.new(square.pitch_of(Person.all[i]))),
+    rng,
+  }
+}
+
+pub fn Village.stall(self, person: Person) -> Stall { @stalls[Int(person)] }
+
+pub fn Village.household(self, person: Person) -> Household { @households[Int(person)] }
+
+pub fn Village.shopper(self, person: Person) -> Shopper { @shoppers[Int(person)] }
+
+pub fn Village.coins(self, person: Person) -> Size { @ledger.balance(:villager(person)) }
+
+pub fn Village.is_market_day(self, weekday: Weekday) -> Bool { @market_days[Int(weekday)] }
+
+// A market that has already opened runs to its end.
+pub fn Village.toggle_market_day(edit self, weekday: Weekday) {
+  @market_days[Int(weekday)] = not @is_market_day(weekday)
+}
+
+pub fn Village.move_stall(edit self, person: Person, to: Pitch) {
+  @square.move(person, to)
+  if @phase is not :trading(_) { @send_everyone_home() }
+}
+
+// Moves on to the next phase of the day, or the next turn of a market.
+pub fn Village.advance(edit self) {
+  match @phase {
+    :working => @work()
+    :trading(turns) if turns < market_turns => {
+      @trade()
+      @phase = :trading(turns + 1)
+    }
+    :trading(_) => {
+      @close_market()
+      @rest()
+    }
+    :resting => {
+      @day += 1
+      @phase = :working
+    }
+  }
+}
+
+fn Village.work(edit self) {
+  has_market = @is_market_day(calendar.weekday(@day))
+  for i in 0..person_count { @stalls[i].work(has_market, @households[i].has_supplies()) }
+  if has_market { @open_market() } else { @rest() }
+}
+
+fn Village.rest(edit self) {
+  for edit home in @households { home.consume(@day) }
+  @phase = :resting
+}
