@@ -8,12 +8,13 @@ const max_nerves = 9
 type Kept = Int where 0 <= it <= max_kept
 type Nerves = Int where 0 <= it <= max_nerves
 
-// `hoard` is how many coins someone in that mood won't spend on anything.
-pub table Mood | hoard: Size {
-  calm         | 0
-  uneasy       | 1
-  nervous      | 2
-  frightened   | 4
+// `hoard` is how many coins someone in that mood won't spend on anything. A mood that `is_catching`
+// worries the stalls next door.
+pub table Mood | hoard: Size | is_catching: Bool {
+  calm         | 0           | false
+  uneasy       | 1           | false
+  nervous      | 2           | true
+  frightened   | 4           | true
 }
 
 pub type Household {

@@ -15,6 +15,8 @@ fn Village.open_market(edit self) {
 
 fn Village.close_market(edit self) {
   for edit seller in @stalls { seller.close() }
+  @take_stock()
+  @wear_stalls()
   @send_everyone_home()
 }
 

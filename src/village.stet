@@ -6,14 +6,17 @@ import ./calendar { Weekday, week_days }
 import ./folk { Good, Person, person_count }
 import ./household { Household }
 import ./ledger { Ledger }
+import ./news { Event, News }
 import ./shopper { Shopper }
 import ./square { Pitch, Square, distance }
 import ./stall { Stall }
 
-part market
+part market, fortune
 
 // In one turn of a market, each shopper can walk one pitch and buy one item.
 const market_turns = 8
+
+const news_kept = 30
 
 // `trading` counts the turns that have been taken.
 pub type Phase = working | trading(Size) | resting
@@ -23,6 +26,8 @@ pub type Village {
   pub readonly phase: Phase = :working,
   pub readonly ledger: Ledger,
   pub readonly square: Square,
+  // The latest news, with the newest last.
+  pub readonly news: List<News> = [],
   market_days: [Bool; week_days] = [false, true, false, false, false, true, false],
   stalls: [Stall; person_count],
   households: [Household; person_count],
@@ -78,6 +83,7 @@ pub fn Village.advance(edit self) {
     :resting => {
       @day += 1
       @phase = :working
+      @pass_the_night()
     }
   }
 }
@@ -91,4 +97,9 @@ fn Village.work(edit self) {
 fn Village.rest(edit self) {
   for edit home in @households { home.consume(@day) }
   @phase = :resting
+}
+
+fn Village.announce(edit self, event: Event) {
+  if @news.size == news_kept { _ = @news.remove(0) }
+  @news.push(News { day: @day, event })
 }

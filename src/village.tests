@@ -62,3 +62,40 @@ test "the baker with no coins waits to be paid, and then goes for eggs" {
   village.visit(:ivy, :ada)
   expect village.errand(:ada) == :buy(:cleo)
 }
+
+// Ada, Bram, Cleo, Dov and Edie stand along the top, and the others along the bottom.
+fn village_in_rows() -> Village { Village { ..Village.new(1), square: Square.in_rows() } }
+
+fn Village.moods(self, people: [Person]) -> List<household.Mood> {
+  people.map(person => @household(person).mood())
+}
+
+test "a rumor frightens its hearer most, and stops at the stalls next door" {
+  var village = village_in_rows()
+  village.rumor(:bram)
+  expect village.moods([:ada, :bram, :cleo, :dov, :gus])
+    == [:uneasy, :nervous, :uneasy, :calm, :calm]
+}
+
+test "markets with no sales make people hoard, the sooner if a neighbor is nervous" {
+  var village = village_in_rows()
+  village.households[Int(Person.ada)].worry(6)
+  village.take_stock()
+  expect village.moods([:ada, :bram, :cleo]) == [:nervous, :uneasy, :calm]
+  village.take_stock()
+  expect village.moods([:ada, :bram, :cleo]) == [:frightened, :nervous, :uneasy]
+}
+
+test "good takings calm a seller" {
+  var village = village_in_rows()
+  village.households[Int(Person.ada)].worry(3)
+  for _ in 0..2 { village.stalls[Int(Person.ada)].sell_one() }
+  village.take_stock()
+  expect village.household(:ada).mood() == :calm
+}
+
+test "a storm leaves a stall leaking, and the crier says so" {
+  var village = Village.new(1)
+  village.storm(:jo)
+  expect village.news.map(item => item.event) == [:storm(:jo), :stall_worn(:jo, :leaky)]
+}

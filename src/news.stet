@@ -1,0 +1,19 @@
+// What the village crier has to tell.
+import ./folk { Person }
+import ./stall { Condition }
+
+pub type Event = storm(Person) | rumor(Person) | stall_worn(Person, Condition)
+
+pub data News { day: Size, event: Event }
+
+pub fn Event.headline(self) -> Text {
+  match self {
+    :storm(victim) => "A storm tears at {victim.title}'s awning."
+    :rumor(hearer) => "{hearer.title} hears that hard times are coming, and tells the neighbors."
+    :stall_worn(owner, condition) => "{owner.title}'s stall is {condition.name}, "
+      + "and keeps only {condition.dry_room.with_noun("item", "items")} dry."
+  }
+}
+
+expect Event.stall_worn(:jo, :wrecked).headline()
+  == "Jo's stall is wrecked, and keeps only 1 item dry."
