@@ -17,6 +17,7 @@ fn Village.close_market(edit self) {
   for edit seller in @stalls { seller.close() }
   @take_stock()
   @wear_stalls()
+  @collect_toll()
   @send_everyone_home()
 }
 
@@ -51,14 +52,23 @@ pub fn Village.errand(self, buyer: Person) -> Errand {
   if home.lacks().is_empty() { :done } else { :wait }
 }
 
+spec fn keeps_toll_and_prices(before: Village, after: Village) -> Bool {
+  after.toll() == before.toll()
+    and every person: Person { after.stall(person).price == before.stall(person).price }
+}
+
 // The order changes with each turn, so that nobody always gets the last loaf.
 fn Village.trade(edit self) {
+  claim keeps_toll_and_prices(old self, self)
+
   var order = copy Person.all[..]
   @rng.shuffle(edit order)
   for buyer in order { @take_turn(buyer) }
 }
 
 fn Village.take_turn(edit self, buyer: Person) {
+  claim keeps_toll_and_prices(old self, self)
+
   goal = match @errand(buyer) {
     :buy(seller) | :look(seller) => seller
     :wait | :done => buyer
@@ -73,6 +83,8 @@ fn Village.take_turn(edit self, buyer: Person) {
 // Shoppers stop at every stall that they pass, and buy there if they know of nowhere better.
 fn Village.visit(edit self, buyer: Person, seller: Person) {
   proved require @shopper(buyer).at == @square.pitch_of(seller)
+
+  claim keeps_toll_and_prices(old self, self)
 
   was_seen_today = @shopper(buyer).note(seller)?.day == @day
   @shoppers[Int(buyer)].look(@square, @stalls, @day)
@@ -102,6 +114,7 @@ fn Village.sell(edit self, buyer: Person, seller: Person) {
   claim @household(buyer).kept(seller.good) == (old self).household(buyer).kept(seller.good) + 1
   claim @coins(buyer) == (old self).coins(buyer) - (old self).stall(seller).price
   claim @coins(seller) == (old self).coins(seller) + (old self).stall(seller).price
+  claim keeps_toll_and_prices(old self, self)
 
   price = @stall(seller).price
   is_tight = @household(buyer).spendable(@coins(buyer)) == price

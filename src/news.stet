@@ -2,7 +2,13 @@
 import ./folk { Person }
 import ./stall { Condition }
 
-pub type Event = storm(Person) | rumor(Person) | stall_worn(Person, Condition)
+pub type Event =
+  | storm(Person)
+  | rumor(Person)
+  | stall_worn(Person, Condition)
+  | repaired(owner: Person, carpenter: Person)
+  | festival_booked(musicians: List<Person>)
+  | festival
 
 pub data News { day: Size, event: Event }
 
@@ -12,6 +18,10 @@ pub fn Event.headline(self) -> Text {
     :rumor(hearer) => "{hearer.title} hears that hard times are coming, and tells the neighbors."
     :stall_worn(owner, condition) => "{owner.title}'s stall is {condition.name}, "
       + "and keeps only {condition.dry_room.with_noun("item", "items")} dry."
+    :repaired(owner, carpenter) => "{carpenter.title} is paid to repair {owner.title}'s stall."
+    :festival_booked(musicians) => "Hired to play tomorrow, for a coin each: "
+      + "{musicians.map(person => person.title).join(", ")}."
+    :festival => "Festival! Worries lift, and the stalls stay open late."
   }
 }
 

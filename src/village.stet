@@ -5,13 +5,13 @@ import random { Rng }
 import ./calendar { Weekday, week_days }
 import ./folk { Good, Person, person_count }
 import ./household { Household }
-import ./ledger { Ledger }
+import ./ledger { Amount, Ledger }
 import ./news { Event, News }
 import ./shopper { Shopper }
 import ./square { Pitch, Square, distance }
 import ./stall { Stall }
 
-part market, fortune
+part market, fortune, steward
 
 // In one turn of a market, each shopper can walk one pitch and buy one item.
 const market_turns = 8
@@ -29,6 +29,7 @@ pub type Village {
   // The latest news, with the newest last.
   pub readonly news: List<News> = [],
   market_days: [Bool; week_days] = [false, true, false, false, false, true, false],
+  festival_day: Size? = none,
   stalls: [Stall; person_count],
   households: [Household; person_count],
   shoppers: [Shopper; person_count],
@@ -68,11 +69,29 @@ pub fn Village.move_stall(edit self, person: Person, to: Pitch) {
   if @phase is not :trading(_) { @send_everyone_home() }
 }
 
+pub fn Village.turns_today(self) -> Size {
+  if @is_festival() { market_turns + festival_extra_turns } else { market_turns }
+}
+
 // Moves on to the next phase of the day, or the next turn of a market.
 pub fn Village.advance(edit self) {
+  // Left to itself, the village never spends the toll, and adds at most one coin to it.
+  claim (old self).toll() <= @toll() <= (old self).toll() + 1
+
+  // A price changes only as a market closes, and then by that seller's own stock and tally.
+  claim every person: Person {
+    before = (old self).stall(person)
+    @stall(person).price
+      == if old @phase is :trading(_) and @phase == :resting {
+        stall.next_price(before.price, before.stock, before.tally)
+      } else {
+        before.price
+      }
+  }
+
   match @phase {
     :working => @work()
-    :trading(turns) if turns < market_turns => {
+    :trading(turns) if turns < @turns_today() => {
       @trade()
       @phase = :trading(turns + 1)
     }
@@ -89,7 +108,8 @@ pub fn Village.advance(edit self) {
 }
 
 fn Village.work(edit self) {
-  has_market = @is_market_day(calendar.weekday(@day))
+  if @is_festival() { @celebrate() }
+  has_market = @is_festival() or @is_market_day(calendar.weekday(@day))
   for i in 0..person_count { @stalls[i].work(has_market, @households[i].has_supplies()) }
   if has_market { @open_market() } else { @rest() }
 }

@@ -99,3 +99,44 @@ test "a storm leaves a stall leaking, and the crier says so" {
   village.storm(:jo)
   expect village.news.map(item => item.event) == [:storm(:jo), :stall_worn(:jo, :leaky)]
 }
+
+test "each market costs the fullest purse one coin, until the box is full" {
+  var village = Village.new(1)
+  village.ledger.pay(0, :villager(:ada), :villager(:jo), 1, :sale(:ale, false))
+  village.collect_toll()
+  expect village.coins(:jo) == 2 and village.toll() == 5
+  village.run_days(28)
+  expect village.toll() == toll_box_room
+}
+
+test "a festival pays the poorest, calms everyone and opens a long market the next day" {
+  var village = Village.new(1)
+  village.toggle_market_day(:tuesday)
+  poor: List<Person> = [:bram, :dov, :finn, :hal]
+  for person in poor {
+    village.ledger.pay(0, :villager(person), :villager(:jo), 2, :sale(:ale, true))
+  }
+
+  village.households[Int(Person.ada)].worry(7)
+  village.book_festival()
+  expect village.toll() == 0 and poor.all(person => village.coins(person) == 1)
+  expect village.book_festival() fails :already_booked
+
+  village.run_days(1)
+  for _ in 0..=12 { village.advance() }
+  expect village.phase == :trading(12) and village.household(:ada).mood() == :calm
+  village.run_days(1)
+  expect village.book_festival() fails :costs(4)
+}
+
+test "a repair pays the poorer woodcutter, and costs more once the stall is wrecked" {
+  var village = Village.new(1)
+  expect village.repair(:ada) fails :nothing_to_repair
+  village.damage(:ada, 4)
+  village.repair(:ada)
+  village.damage(:ada, 8)
+  village.repair(:ada)
+  expect [village.coins(:gus), village.coins(:hal)].sorted() == [3, 4] and village.toll() == 1
+  village.damage(:ada, 8)
+  expect village.repair(:ada) fails :costs(2)
+}
