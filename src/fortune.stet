@@ -2,7 +2,7 @@
 part of village
 
 // Each is one chance in this many.
-const wear_odds = 4
+const wear_odds = 7
 const storm_odds = 16
 const rumor_odds = 14
 
@@ -22,9 +22,10 @@ fn Village.take_stock(edit self) {
   for person in Person.all {
     has_anxious_neighbor = @neighbors(person).any(other => anxious.has(other))
     sold = @stall(person).tally.sold
+    had_goods = @stall(person).stock > 0
     edit home = @households[Int(person)]
     if has_anxious_neighbor { home.worry(1) }
-    if sold == 0 { home.worry(2) }
+    if sold == 0 and had_goods { home.worry(2) }
     if sold >= 2 { home.reassure(1) }
     if sold >= 4 { home.reassure(1) }
   }
@@ -44,6 +45,11 @@ fn Village.damage(edit self, person: Person, amount: Size) {
 }
 
 fn Village.pass_the_night(edit self) {
+  // Worries fade a little with each new week.
+  if calendar.weekday(@day) == :monday {
+    for edit home in @households { home.reassure(1) }
+  }
+
   if @day < first_day_of_trouble { return }
   unlucky = Person.all[@rng.below(person_count)]
   if @rng.below(storm_odds) == 0 {

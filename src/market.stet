@@ -121,4 +121,5 @@ fn Village.sell(edit self, buyer: Person, seller: Person) {
   @ledger.pay(@day, :villager(buyer), :villager(seller), price, :sale(seller.good, is_tight))
   @stalls[Int(seller)].sell_one()
   @households[Int(buyer)].put_away(seller.good)
+  @almanac.record_sale(price)
 }

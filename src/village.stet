@@ -2,6 +2,7 @@
 // decide everything that happens.
 import arrays
 import random { Rng }
+import ./almanac { Almanac }
 import ./calendar { Weekday, week_days }
 import ./folk { Good, Person, person_count }
 import ./household { Household }
@@ -14,7 +15,7 @@ import ./stall { Stall }
 part market, fortune, steward
 
 // In one turn of a market, each shopper can walk one pitch and buy one item.
-const market_turns = 8
+const market_turns = 6
 
 const news_kept = 30
 
@@ -26,6 +27,7 @@ pub type Village {
   pub readonly phase: Phase = :working,
   pub readonly ledger: Ledger,
   pub readonly square: Square,
+  pub readonly almanac: Almanac = Almanac.new(),
   // The latest news, with the newest last.
   pub readonly news: List<News> = [],
   market_days: [Bool; week_days] = [false, true, false, false, false, true, false],
@@ -116,6 +118,7 @@ fn Village.work(edit self) {
 
 fn Village.rest(edit self) {
   for edit home in @households { home.consume(@day) }
+  @almanac.end_day(almanac.cupboard_places - @households.sum(home => home.lacks().size))
   @phase = :resting
 }
 

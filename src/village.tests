@@ -123,8 +123,8 @@ test "a festival pays the poorest, calms everyone and opens a long market the ne
   expect village.book_festival() fails :already_booked
 
   village.run_days(1)
-  for _ in 0..=12 { village.advance() }
-  expect village.phase == :trading(12) and village.household(:ada).mood() == :calm
+  for _ in 0..=10 { village.advance() }
+  expect village.phase == :trading(10) and village.household(:ada).mood() == :calm
   village.run_days(1)
   expect village.book_festival() fails :costs(4)
 }
