@@ -140,3 +140,70 @@ test "a repair pays the poorer woodcutter, and costs more once the stall is wrec
   village.damage(:ada, 8)
   expect village.repair(:ada) fails :costs(2)
 }
+
+type Order = wait(Phases) | toggle(Weekday) | move(Person, Pitch) | hold_festival | mend(Person)
+type Phases = Int where 1 <= it <= 40
+
+fn Village.obey(edit self, order: Order) {
+  match order {
+    :wait(_) => @advance()
+    :toggle(weekday) => @toggle_market_day(weekday)
+    :move(person, to) => if to != square.well { @move_stall(person, to) }
+    :hold_festival => @book_festival() catch _ {}
+    :mend(owner) => @repair(owner) catch _ {}
+  }
+}
+
+// Checks the coins' histories against what could be seen to happen between two moments.
+fn audit(before: Village, after: Village, order: Order) {
+  var moves = List<Payment>()
+  for id, coin in after.ledger.coins {
+    moves.extend(coin.history[before.ledger.coins[id].history.size..])
+  }
+
+  // Every payment is remembered by exactly as many coins as were paid.
+  payments = Set.of(moves).keys()
+  expect payments.size == after.ledger.payment_count - before.ledger.payment_count
+  expect payments.all(payment => moves.count(move => move == payment) == payment.amount)
+
+  for payment in payments {
+    expect payment.day == before.day
+    match payment.reason {
+      :sale(good, _) => {
+        :villager(buyer) = payment.from else panic("the toll box went shopping")
+        :villager(seller) = payment.to else panic("the toll box made a sale")
+        expect good == seller.good and payment.amount == before.stall(seller).price
+        expect after.shopper(buyer).at == after.square.pitch_of(seller)
+        expect after.household(buyer).kept(good) == before.household(buyer).kept(good) + 1
+      }
+      :toll => expect payment.to == :toll_box and after.phase == :resting
+      :festival => expect payment.from == :toll_box and order == :hold_festival
+      :repair => expect payment.from == :toll_box and order is :mend(_)
+    }
+  }
+
+  // While the market is open, goods leave a shelf or reach a cupboard only by being paid for.
+  if before.phase is not :trading(_) or after.phase is not :trading(_) { return }
+  sales = payments.filter(payment => payment.reason is :sale(_, _))
+  for person in Person.all {
+    sold = sales.count(sale => sale.to == :villager(person))
+    bought = sales.count(sale => sale.from == :villager(person))
+    expect after.stall(person).stock == before.stall(person).stock - sold
+    expect Good.all.sum(good => after.household(person).kept(good))
+      == Good.all.sum(good => before.household(person).kept(good)) + bought
+  }
+}
+
+test "whatever the player does, coins remember just what happened" (
+  seed: u16,
+  orders: List<Order>,
+) {
+  var village = Village.new(seed)
+  for order in orders.first_items(30) {
+    for _ in 0..if order is :wait(phases) { phases } else { 1 } {
+      before = copy village
+      village.obey(order)
+      audit(before, village, order)
+    }
+  }
+}
