@@ -3,12 +3,12 @@
 pub const good_count = 5
 pub const person_count = 10
 
-pub table Good | trade: Str {
-  bread        | "baker"
-  eggs         | "egg seller"
-  baskets      | "weaver"
-  wood         | "woodcutter"
-  ale          | "brewer"
+pub table Good | trade: Str   | sign: Str {
+  bread        | "baker"      | "bread"
+  eggs         | "egg seller" | "eggs"
+  baskets      | "weaver"     | "basket"
+  wood         | "woodcutter" | "wood"
+  ale          | "brewer"     | "ale"
 }
 
 // What the makers of a good use up in their work. The trades form one ring, so each of them waits

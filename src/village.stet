@@ -6,7 +6,7 @@ import ./almanac { Almanac }
 import ./calendar { Weekday, week_days }
 import ./folk { Good, Person, person_count }
 import ./household { Household }
-import ./ledger { Amount, Ledger }
+import ./ledger { Amount, CoinId, Ledger }
 import ./news { Event, News }
 import ./shopper { Shopper }
 import ./square { Pitch, Square, distance }
@@ -58,6 +58,12 @@ pub fn Village.household(self, person: Person) -> Household { @households[Int(pe
 pub fn Village.shopper(self, person: Person) -> Shopper { @shoppers[Int(person)] }
 
 pub fn Village.coins(self, person: Person) -> Size { @ledger.balance(:villager(person)) }
+
+// A hoard is the bottom of the purse.
+pub fn Village.is_hoarded(self, id: CoinId) -> Bool {
+  :villager(person) = @ledger.coins[id].holder else return false
+  @ledger.purse(:villager(person)).first_items(@household(person).mood().hoard).has(id)
+}
 
 pub fn Village.is_market_day(self, weekday: Weekday) -> Bool { @market_days[Int(weekday)] }
 

@@ -1,0 +1,35 @@
+// The colors and symbols that all the screens share.
+import extra/tui { Color, Run, Style }
+import ./folk { Good }
+import ./household { Mood }
+
+pub const plain = Style {}
+pub const strong = Style { bold: true }
+pub const faint = Style { color: :numbered(244) }
+pub const alarm = Style { color: :numbered(203), bold: true }
+pub const gold = Style { color: :numbered(178) }
+
+pub table color_of(good: Good) -> Color {
+  :bread   => :numbered(208)
+  :eggs    => :numbered(75)
+  :baskets => :numbered(175)
+  :wood    => :numbered(71)
+  :ale     => :numbered(141)
+}
+
+pub fn tint(good: Good) -> Style { Style { color: color_of(good) } }
+
+pub table face(mood: Mood) -> Str {
+  :calm       => ":)"
+  :uneasy     => ":|"
+  :nervous    => ":("
+  :frightened => ":O"
+}
+
+pub table mood_style(mood: Mood) -> Style {
+  :calm                   => Style { color: :numbered(71) }
+  :uneasy                 => gold
+  :nervous or :frightened => alarm
+}
+
+pub fn run(text: Str, style: Style = plain) -> Run { Run { text, style } }
