@@ -26,7 +26,16 @@ pub fn draw(edit frame: Frame, game: App) {
     for row, runs in picture(game, pitch) { frame.put_row(x, y + row, runs) }
   }
 
+  draw_brackets(edit frame, game.cursor, look.strong)
   if game.village.phase is :trading(_) { draw_shoppers(edit frame, game) }
+}
+
+fn draw_brackets(edit frame: Frame, pitch: Pitch, style: Style) {
+  (x, y) = corner(frame, pitch)
+  for row, (left, right) in [("┏", "┓"), ("┃", "┃"), ("┃", "┃"), ("┃", "┃"), ("┗", "┛")] {
+    frame.put(x - 1, y + row, left, style)
+    frame.put(x + stall_width, y + row, right, style)
+  }
 }
 
 fn picture(game: App, pitch: Pitch) -> List<List<Run>> {

@@ -1,14 +1,18 @@
 // What the screen shows, and what each key does.
 import extra/term_ui as ui
+import extra/tui { Run }
 import ./app { App }
 import ./calendar
 import ./look { run }
 import ./scene
+import ./sidebar
 import ./village { Village }
 
 const tick = 50ms
 const least_columns = 80
 const least_rows = 24
+const sidebar_width = 28
+const widest_scene = 76
 
 pub fn show(edit game: App) {
   ui.with_size((columns, rows) => {
@@ -17,7 +21,7 @@ pub fn show(edit game: App) {
     }
 
     header(game)
-    market_screen(edit game)
+    market_screen(edit game, columns)
   })
 
   if ui.is_pressed(:char('q')) { ui.quit() }
@@ -49,11 +53,29 @@ fn time_of_day(town: Village) -> Text {
   }
 }
 
-fn market_screen(edit game: App) {
-  ui.canvas(height: :fixed(scene.height), (edit frame) => scene.draw(edit frame, game))
+fn market_screen(edit game: App, columns: Size) {
+  scene_width = (columns - sidebar_width - 1).clamp(scene.least_width, widest_scene)
+  ui.row(height: :fixed(scene.height), gap: 1, () => {
+    ui.canvas(width: :fixed(scene_width), (edit frame) => scene.draw(edit frame, game))
+    lines(sidebar.selection(game))
+  })
+
   ui.spacer()
   key_line([("space", "pause"), ("+-", "speed"), ("q", "quit")])
   clock_keys(edit game)
+  stall_keys(edit game)
+}
+
+// Fills the room that's left with as many of these lines as fit.
+fn lines(rows: [List<Run>]) {
+  ui.canvas((edit frame) => for y, runs in rows { frame.put_row(0, y, runs) })
+}
+
+fn stall_keys(edit game: App) {
+  if ui.is_pressed(:left) { game.move_cursor(-1, 0) }
+  if ui.is_pressed(:right) { game.move_cursor(1, 0) }
+  if ui.is_pressed(:up) { game.move_cursor(0, -1) }
+  if ui.is_pressed(:down) { game.move_cursor(0, 1) }
 }
 
 fn clock_keys(edit game: App) {

@@ -1,5 +1,11 @@
 // A Session runs the view with no terminal.
 
+const up = "\x1b[A"
+const down = "\x1b[B"
+const right = "\x1b[C"
+const left = "\x1b[D"
+
+// In this village, the cursor starts on Ada, who has the well on her left and Dov above her.
 type Player { game: App, session: ui.Session }
 
 fn Player.new(size: (Int, Int) = (80, 24)) -> Player {
@@ -50,4 +56,18 @@ test "the village waits while the window is too small" {
   var player = Player.new((79, 24))
   player.wait(5s)
   expect player.screen().contains("needs a window of 80 by 24") and player.game.village.day == 0
+}
+
+test "the arrows choose what the sidebar describes" {
+  var player = Player.new()
+  expect player.screen().contains("Ada, baker  calm")
+  expect player.press(up + up).contains("Dov, egg seller")
+  expect player.press(right).contains("An empty pitch")
+  expect player.press(left + left + down).contains("The toll box  4p")
+}
+
+test "the sidebar shows only the prices that a villager has seen" {
+  var player = Player.new()
+  expect player.screen().contains("eggs    1  Cleo ?   Dov ?")
+  expect player.press(" .....").contains("Cleo ?   Dov 1p")
 }
