@@ -1,7 +1,8 @@
 // The game as the player has it: the village, its clock, and what they're looking at.
+import ./calendar { Weekday }
 import ./folk { Person }
 import ./square { Pitch }
-import ./village { Village }
+import ./village { Refusal, Village }
 
 // Each phase of a day, and each turn of a market, lasts this many beats.
 pub const beats_per_turn = 48
@@ -20,6 +21,10 @@ pub type App {
   // How far the clock is toward the village's next step.
   pub readonly beats: Size = 0,
   pub readonly cursor: Pitch,
+  // The owner of the stall that has been picked up. It stays where it was until it's put down.
+  pub readonly carried: Person? = none,
+  // Why the last order couldn't be carried out.
+  pub notice: Text = "",
 }
 
 pub fn App.new(seed: Int) -> App {
@@ -27,7 +32,7 @@ pub fn App.new(seed: Int) -> App {
   App { cursor: town.square.pitch_of(:ada), village: town }
 }
 
-pub fn App.is_running(self) -> Bool { not @is_paused }
+pub fn App.is_running(self) -> Bool { not @is_paused and @carried is none }
 
 pub fn App.tick(edit self) {
   @beats += @pace.beats_per_tick
@@ -48,3 +53,44 @@ pub fn App.change_pace(edit self, change: Int) {
 pub fn App.selected(self) -> Person? { @village.square.seller_at(@cursor) }
 
 pub fn App.move_cursor(edit self, right: Int, down: Int) { @cursor = @cursor.shifted(right, down) }
+
+pub fn App.pick_up_or_put_down(edit self) {
+  owner = @carried else {
+    @carried = @selected()
+    if @carried is none { @notice = "There's no stall here to move." }
+    return
+  }
+
+  if @cursor == square.well {
+    @notice = "No stall can stand on the well."
+    return
+  }
+
+  @village.move_stall(owner, @cursor)
+  @carried = none
+}
+
+pub fn App.cancel_move(edit self) { @carried = none }
+
+pub fn App.toggle_market_day(edit self, weekday: Weekday) { @village.toggle_market_day(weekday) }
+
+pub fn App.book_festival(edit self) {
+  @village.book_festival() catch refusal { @explain(refusal) }
+}
+
+pub fn App.repair(edit self) {
+  owner = @selected() else {
+    @notice = "There's no stall here to repair."
+    return
+  }
+
+  @village.repair(owner) catch refusal { @explain(refusal) }
+}
+
+fn App.explain(edit self, refusal: Refusal) {
+  @notice = match refusal {
+    :costs(price) => "That costs {price}p, and the toll box holds {@village.toll()}p."
+    :already_booked => "One festival at a time. The musicians are busy."
+    :nothing_to_repair => "That stall is sound."
+  }
+}

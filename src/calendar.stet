@@ -31,6 +31,9 @@ pub fn year(day: Size) -> Size { day / (season_days * Season.all.size) + 1 }
 
 pub fn day_of_season(day: Size) -> Size { day % season_days + 1 }
 
+pub fn short_date(day: Size) -> Text { "{season(day).title[..3]} {day_of_season(day)}" }
+
+expect short_date(30) == "Sum 3"
 expect (weekday(0), season(0), day_of_season(0), year(0)) == (:monday, :spring, 1, 1)
 expect (weekday(111), season(111), day_of_season(111), year(111)) == (:sunday, :winter, 28, 1)
 expect (season(112), day_of_season(112), year(112)) == (:spring, 1, 2)

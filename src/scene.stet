@@ -26,7 +26,15 @@ pub fn draw(edit frame: Frame, game: App) {
     for row, runs in picture(game, pitch) { frame.put_row(x, y + row, runs) }
   }
 
-  draw_brackets(edit frame, game.cursor, look.strong)
+  if game.carried is some(owner) {
+    draw_brackets(edit frame, game.village.square.pitch_of(owner), look.faint)
+  }
+
+  draw_brackets(
+    edit frame,
+    game.cursor,
+    if game.carried is none { look.strong } else { look.alarm },
+  )
   if game.village.phase is :trading(_) { draw_shoppers(edit frame, game) }
 }
 

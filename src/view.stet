@@ -1,14 +1,15 @@
 // What the screen shows, and what each key does.
 import extra/term_ui as ui
-import extra/tui { Run }
+import extra/tui { Run, Style }
 import ./app { App }
-import ./calendar
+import ./calendar { Weekday }
 import ./look { run }
 import ./scene
 import ./sidebar
 import ./village { Village }
 
 const tick = 50ms
+const notice_time = 4s
 const least_columns = 80
 const least_rows = 24
 const sidebar_width = 28
@@ -54,16 +55,61 @@ fn time_of_day(town: Village) -> Text {
 }
 
 fn market_screen(edit game: App, columns: Size) {
+  week(game.village)
   scene_width = (columns - sidebar_width - 1).clamp(scene.least_width, widest_scene)
   ui.row(height: :fixed(scene.height), gap: 1, () => {
     ui.canvas(width: :fixed(scene_width), (edit frame) => scene.draw(edit frame, game))
     lines(sidebar.selection(game))
   })
 
-  ui.spacer()
-  key_line([("space", "pause"), ("+-", "speed"), ("q", "quit")])
+  lines(news_lines(game.village))
+  status_line(edit game)
+  key_line([("enter", "move"), ("1-7", "days"), ("f", "festival"), ("r", "repair"), ("q", "quit")])
   clock_keys(edit game)
   stall_keys(edit game)
+  steward_keys(edit game)
+}
+
+// Market days are in brackets, and today is underlined.
+fn week(town: Village) {
+  runs = Weekday.all.flat_map(weekday => {
+    is_market = town.is_market_day(weekday)
+    style = if is_market { Style { ..look.gold, bold: true } } else { look.faint }
+    [
+      run("{Int(weekday) + 1}", look.faint),
+      run(if is_market { "[{weekday.title}]" } else { " {weekday.title} " }, Style {
+        ..style,
+        underline: weekday == calendar.weekday(town.day),
+      }),
+      run(" "),
+    ]
+  })
+
+  ui.styled_text(runs, wraps: false)
+}
+
+// The newest comes first, and old news fades.
+fn news_lines(town: Village) -> List<List<Run>> {
+  town.news.reversed().map(item => [
+    run(calendar.short_date(item.day).pad_end(8), look.faint),
+    run(item.event.headline(), if town.day - item.day < 3 { look.plain } else { look.faint }),
+  ])
+}
+
+fn status_line(edit game: App) {
+  if not game.notice.is_empty() {
+    ui.label(game.notice, style: look.alarm)
+
+    // The timer is named after the notice, so that a new one gets its full time.
+    if ui.after(game.notice, notice_time) { game.notice.clear() }
+  } else if game.carried is some(owner) {
+    ui.label(
+      "Choose a pitch for {owner.title}'s stall, and press Enter. Esc leaves it be.",
+      style: look.gold,
+    )
+  } else {
+    ui.label("")
+  }
 }
 
 // Fills the room that's left with as many of these lines as fit.
@@ -76,6 +122,17 @@ fn stall_keys(edit game: App) {
   if ui.is_pressed(:right) { game.move_cursor(1, 0) }
   if ui.is_pressed(:up) { game.move_cursor(0, -1) }
   if ui.is_pressed(:down) { game.move_cursor(0, 1) }
+  if ui.is_pressed(:enter) { game.pick_up_or_put_down() }
+  if ui.is_pressed(:escape) { game.cancel_move() }
+}
+
+fn steward_keys(edit game: App) {
+  for i, digit in "1234567".char_list() {
+    if ui.is_pressed(:char(digit)) { game.toggle_market_day(Weekday.all[i]) }
+  }
+
+  if ui.is_pressed(:char('f')) { game.book_festival() }
+  if ui.is_pressed(:char('r')) { game.repair() }
 }
 
 fn clock_keys(edit game: App) {

@@ -71,3 +71,45 @@ test "the sidebar shows only the prices that a villager has seen" {
   expect player.screen().contains("eggs    1  Cleo ?   Dov ?")
   expect player.press(" .....").contains("Cleo ?   Dov 1p")
 }
+
+test "Enter picks a stall up and swaps it with another, and time waits meanwhile" {
+  var player = Player.new()
+  before = copy player.game.village.square
+  expect player.press("\r").contains("Choose a pitch for Ada's stall")
+  player.wait(5s)
+  expect player.press(left + "\r").contains("No stall can stand on the well.")
+  _ = player.press(right + up + "\r")
+  town = player.game.village
+  expect town.square.pitch_of(:ada) == before.pitch_of(:dov)
+  expect town.square.pitch_of(:dov) == before.pitch_of(:ada)
+  expect town.day == 0 and player.game.is_running()
+}
+
+test "Esc leaves a stall where it was" {
+  var player = Player.new()
+  _ = player.press("\r" + up + "\x1b")
+  expect player.game.village.square == App.new(1).village.square and player.game.carried is none
+}
+
+test "the digits set the market days" {
+  var player = Player.new()
+  expect player.press("12").contains("1[Mon] 2 Tue  3 Wed  4 Thu  5 Fri  6[Sat] 7 Sun")
+  expect player.press(".").contains("Mon 1 Spring, year 1  market")
+}
+
+test "a festival is announced, and an order that's refused says why for a while" {
+  var player = Player.new()
+  expect player.press(" f").contains("Spr 1   Hired to play tomorrow")
+  expect player.press("f").contains("One festival at a time.")
+  expect player.press("r").contains("That stall is sound.")
+  player.wait(notice_time)
+  expect not player.screen().contains("That stall is sound.")
+  expect player.press("...").contains("festival ··········")
+}
+
+test "r repairs the selected stall" {
+  var player = Player.new()
+  while player.game.village.stall(:ada).condition() == :sound { player.game.step() }
+  expect player.press("r").contains("is paid to repair Ada's stall.")
+  expect player.game.village.stall(:ada).condition() == :sound
+}
