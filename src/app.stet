@@ -1,6 +1,7 @@
 // The game as the player has it: the village, its clock, and what they're looking at.
 import ./calendar { Weekday }
 import ./folk { Person }
+import ./ledger { CoinId }
 import ./square { Pitch }
 import ./village { Refusal, Village }
 
@@ -23,9 +24,19 @@ pub type App {
   pub readonly cursor: Pitch,
   // The owner of the stall that has been picked up. It stays where it was until it's put down.
   pub readonly carried: Person? = none,
+  pub readonly marked: CoinId = 0,
   // Why the last order couldn't be carried out.
   pub notice: Text = "",
 }
+  // Only time and the player's orders change the village. Marking and looking don't.
+  claim every method except [
+    tick,
+    step,
+    pick_up_or_put_down,
+    toggle_market_day,
+    book_festival,
+    repair,
+  ] { identical(@village, old @village) }
 
 pub fn App.new(seed: Int) -> App {
   town = Village.new(seed)
@@ -53,6 +64,25 @@ pub fn App.change_pace(edit self, change: Int) {
 pub fn App.selected(self) -> Person? { @village.square.seller_at(@cursor) }
 
 pub fn App.move_cursor(edit self, right: Int, down: Int) { @cursor = @cursor.shifted(right, down) }
+
+pub fn App.mark(edit self, id: CoinId) { @marked = id }
+
+fn App.selected_purse(self) -> List<CoinId> {
+  if @cursor == square.well { return @village.ledger.purse(:toll_box) }
+  owner = @selected() else return []
+  @village.ledger.purse(:villager(owner))
+}
+
+// Marks the top coin of the selected purse, and each time after that the next one down.
+pub fn App.mark_here(edit self) {
+  purse = @selected_purse()
+  top = purse.last() else {
+    @notice = "There's no coin here to mark."
+    return
+  }
+
+  @marked = if purse.find(@marked) is some(at) and at > 0 { purse[at - 1] } else { top }
+}
 
 pub fn App.pick_up_or_put_down(edit self) {
   owner = @carried else {

@@ -8,6 +8,7 @@ pub const strong = Style { bold: true }
 pub const faint = Style { color: :numbered(244) }
 pub const alarm = Style { color: :numbered(203), bold: true }
 pub const gold = Style { color: :numbered(178) }
+pub const marked = Style { color: :numbered(16), background: :numbered(220), bold: true }
 
 pub table color_of(good: Good) -> Color {
   :bread   => :numbered(208)

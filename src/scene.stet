@@ -2,7 +2,7 @@
 import extra/tui { Frame, Run, Style }
 import ./app { App, beats_per_turn }
 import ./folk { Person }
-import ./ledger { Holder }
+import ./ledger { CoinId, Holder }
 import ./look { run }
 import ./square { Pitch, well }
 import ./stall { Condition, max_stock }
@@ -14,6 +14,8 @@ const stall_height = 5
 pub const least_width = square.columns * (stall_width + 1) + 1
 pub const height = square.rows * (stall_height + 1)
 
+const trail_length = 3
+
 // The top left corner of a pitch's stall. A wider frame has wider alleys.
 fn corner(frame: Frame, pitch: Pitch) -> (Int, Int) {
   spacing = (frame.columns - 1) / square.columns
@@ -21,6 +23,7 @@ fn corner(frame: Frame, pitch: Pitch) -> (Int, Int) {
 }
 
 pub fn draw(edit frame: Frame, game: App) {
+  draw_trail(edit frame, game)
   for pitch in square.all_pitches() {
     (x, y) = corner(frame, pitch)
     for row, runs in picture(game, pitch) { frame.put_row(x, y + row, runs) }
@@ -116,14 +119,39 @@ fn purse_and_face(game: App, owner: Person) -> List<Run> {
 // Hoarded coins are hollow. A purse that's too full to draw begins with its count.
 fn purse(game: App, holder: Holder, width: Size) -> List<Run> {
   ids = game.village.ledger.purse(holder)
-  coins = ids.map(id => if game.village.is_hoarded(id) {
-    run("○", look.faint)
-  } else {
-    run("●", look.gold)
-  })
+  if ids.size <= width {
+    return ids.map(id => coin(game, id)) + [run(" ".repeat(width - ids.size))]
+  }
 
-  if coins.size <= width { return coins + [run(" ".repeat(width - coins.size))] }
-  [run("{coins.size}".pad_end(3), look.gold)] + coins.last_items(width - 3)
+  // The marked coin is never among those that are left out.
+  shown = ids.sorted_by(id => id == game.marked)
+  [run("{ids.size}".pad_end(3), look.gold)] + shown.last_items(width - 3).map(id => coin(game, id))
+}
+
+fn coin(game: App, id: CoinId) -> Run {
+  is_hoarded = game.village.is_hoarded(id)
+  if id == game.marked {
+    return run(if is_hoarded { "◇" } else { "◆" }, look.marked)
+  }
+
+  if is_hoarded { run("○", look.faint) } else { run("●", look.gold) }
+}
+
+// The marked coin's last few payments, with the newest brightest.
+fn draw_trail(edit frame: Frame, game: App) {
+  payments = game.village.ledger.coins[game.marked].history.last_items(trail_length)
+  for i, payment in payments {
+    (from, to) = (pitch_of(game.village, payment.from), pitch_of(game.village, payment.to))
+    dot = if i == payments.size - 1 { run("•", look.gold) } else { run("·", look.faint) }
+    for (x, y) in route(frame, from, to, 0) { frame.put_row(x, y, [dot]) }
+  }
+}
+
+fn pitch_of(town: Village, holder: Holder) -> Pitch {
+  match holder {
+    :villager(person) => town.square.pitch_of(person)
+    :toll_box => well
+  }
 }
 
 // The cells from the lane in front of one pitch to the lane in front of another, by way of an
@@ -161,7 +189,9 @@ fn draw_shoppers(edit frame: Frame, game: App) {
     cells = route(frame, from, to, Int(person))
     (x, y) = cells[cells.size * game.beats / beats_per_turn]
     is_idle = from == to and game.village.errand(person) is :wait | :done
-    style = if is_idle {
+    style = if game.village.ledger.coins[game.marked].holder == :villager(person) {
+      look.marked
+    } else if is_idle {
       look.faint
     } else {
       Style { ..look.tint(person.good), reverse: true, bold: true }

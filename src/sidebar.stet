@@ -1,12 +1,58 @@
 // The notes beside the square.
 import extra/tui { Run }
 import ./app { App }
+import ./calendar
 import ./folk { Good, Person, supply_for }
+import ./ledger { CoinId, Payment }
 import ./look { run }
 import ./square
+import ./story { holder_name }
 import ./village { Village }
 
-pub fn selection(game: App) -> List<List<Run>> {
+const selection_height = 11
+const payments_shown = 4
+
+pub fn lines(game: App) -> List<List<Run>> {
+  var rows = selection(game)
+  rows.grow_to(selection_height, [])
+  rows + marked_coin(game.village, game.marked)
+}
+
+fn marked_coin(town: Village, id: CoinId) -> List<List<Run>> {
+  coin = town.ledger.coins[id]
+  trade = story.trade_of(coin)
+  summary: List<List<Run>> = [
+    [run("◆", look.marked), run(" The {story.name(id)}", look.strong)],
+    [run(whereabouts(town, id), if town.is_hoarded(id) { look.alarm } else { look.plain })],
+    [run("Has paid in {trade.sales.with_noun("sale", "sales")}", look.gold)],
+  ]
+  summary + coin.history.last_items(payments_shown).reversed().map(payment => payment_line(payment))
+}
+
+pub fn whereabouts(town: Village, id: CoinId) -> Text {
+  coin = town.ledger.coins[id]
+  place = match coin.holder {
+    :toll_box => "In the toll box"
+    :villager(person) if town.is_hoarded(id) => "Hoarded by {person.title}"
+    :villager(person) => "With {person.title}"
+  }
+
+  days = story.days_idle(coin, town.day)
+  if days == 0 { place } else { "{place}, {days.with_noun("day", "days")}" }
+}
+
+pub fn payment_line(payment: Payment) -> List<Run> {
+  [
+    run(calendar.short_date(payment.day).pad_end(7), look.faint),
+    run("{holder_name(payment.from).pad_end(4)} → {holder_name(payment.to).pad_end(5)}"),
+    run(
+      story.purpose(payment),
+      if payment.reason is :sale(good, _) { look.tint(good) } else { look.faint },
+    ),
+  ]
+}
+
+fn selection(game: App) -> List<List<Run>> {
   if game.selected() is some(person) { return villager(game.village, person) }
   if game.cursor == square.well { return toll_box(game.village) }
   [[run("An empty pitch", look.strong)], [run("A stall could stand here.", look.faint)]]

@@ -59,12 +59,19 @@ fn market_screen(edit game: App, columns: Size) {
   scene_width = (columns - sidebar_width - 1).clamp(scene.least_width, widest_scene)
   ui.row(height: :fixed(scene.height), gap: 1, () => {
     ui.canvas(width: :fixed(scene_width), (edit frame) => scene.draw(edit frame, game))
-    lines(sidebar.selection(game))
+    lines(sidebar.lines(game))
   })
 
   lines(news_lines(game.village))
   status_line(edit game)
-  key_line([("enter", "move"), ("1-7", "days"), ("f", "festival"), ("r", "repair"), ("q", "quit")])
+  key_line([
+    ("enter", "move"),
+    ("1-7", "days"),
+    ("f", "festival"),
+    ("r", "repair"),
+    ("m", "mark"),
+    ("q", "quit"),
+  ])
   clock_keys(edit game)
   stall_keys(edit game)
   steward_keys(edit game)
@@ -124,6 +131,7 @@ fn stall_keys(edit game: App) {
   if ui.is_pressed(:down) { game.move_cursor(0, 1) }
   if ui.is_pressed(:enter) { game.pick_up_or_put_down() }
   if ui.is_pressed(:escape) { game.cancel_move() }
+  if ui.is_pressed(:char('m')) { game.mark_here() }
 }
 
 fn steward_keys(edit game: App) {

@@ -36,7 +36,8 @@ test "the square shows every stall with its price, shelf, cupboard and purse" {
   var player = Player.new()
   screen = player.screen()
   expect screen.count("bread  1p") == 2 and screen.count("│■■■____│") == 10
-  expect screen.count("●●     :)") == 10 and screen.contains("Ada  ▂▂▂▂")
+  expect screen.count("●●     :)") == 9 and screen.count("◆●     :)") == 1
+  expect screen.contains("Ada  ▂▂▂▂")
 }
 
 test "days pass by themselves, unless the game is paused" {
@@ -112,4 +113,24 @@ test "r repairs the selected stall" {
   while player.game.village.stall(:ada).condition() == :sound { player.game.step() }
   expect player.press("r").contains("is paid to repair Ada's stall.")
   expect player.game.village.stall(:ada).condition() == :sound
+}
+
+test "m goes through the coins in the selected purse" {
+  var player = Player.new()
+  expect player.screen().contains("◆ The Bent Penny")
+  expect player.press("m").contains("◆ The Lucky Penny")
+  expect player.press("m").contains("◆ The Bent Penny")
+  screen = player.press(left + "mm")
+  expect screen.contains("●●◆●") and screen.contains("In the toll box")
+  expect player.press(left + "m").contains("There's no coin here to mark.")
+}
+
+test "the marked coin leaves a trail, and the sidebar lists its payments" {
+  var player = Player.new()
+  expect not player.screen().contains("•")
+  _ = player.press(" m")
+  while player.game.village.ledger.coins[1].history.is_empty() { player.game.step() }
+  screen = player.screen()
+  expect screen.contains("•••") and screen.contains("Has paid in 1 sale")
+  expect screen.contains("Spr 2  Ada  → Ivy  ale")
 }
