@@ -15,8 +15,12 @@ pub table Pace | beats_per_tick: Size {
   fastest      | 24
 }
 
+// Time passes only on the market page.
+pub type Page = market | coins
+
 pub type App {
   pub readonly village: Village,
+  pub readonly page: Page = :market,
   pub readonly pace: Pace = :normal,
   pub readonly is_paused: Bool = false,
   // How far the clock is toward the village's next step.
@@ -25,6 +29,8 @@ pub type App {
   // The owner of the stall that has been picked up. It stays where it was until it's put down.
   pub readonly carried: Person? = none,
   pub readonly marked: CoinId = 0,
+  // The coin that's selected on the page of coins.
+  pub browsed: CoinId = 0,
   // Why the last order couldn't be carried out.
   pub notice: Text = "",
 }
@@ -43,7 +49,7 @@ pub fn App.new(seed: Int) -> App {
   App { cursor: town.square.pitch_of(:ada), village: town }
 }
 
-pub fn App.is_running(self) -> Bool { not @is_paused and @carried is none }
+pub fn App.is_running(self) -> Bool { @page == :market and not @is_paused and @carried is none }
 
 pub fn App.tick(edit self) {
   @beats += @pace.beats_per_tick
@@ -53,6 +59,11 @@ pub fn App.tick(edit self) {
 pub fn App.step(edit self) {
   @beats = 0
   @village.advance()
+}
+
+pub fn App.turn_to(edit self, page: Page) {
+  @page = page
+  @browsed = @marked
 }
 
 pub fn App.toggle_pause(edit self) { @is_paused = not @is_paused }

@@ -1,8 +1,9 @@
 // What the screen shows, and what each key does.
 import extra/term_ui as ui
 import extra/tui { Run, Style }
-import ./app { App }
+import ./app { App, Page }
 import ./calendar { Weekday }
+import ./coin_page
 import ./look { run }
 import ./scene
 import ./sidebar
@@ -15,6 +16,8 @@ const least_rows = 24
 const sidebar_width = 28
 const widest_scene = 76
 
+const page_shortcuts: List<(Char, Page)> = [('c', :coins)]
+
 pub fn show(edit game: App) {
   ui.with_size((columns, rows) => {
     if columns < least_columns or rows < least_rows {
@@ -22,7 +25,20 @@ pub fn show(edit game: App) {
     }
 
     header(game)
-    market_screen(edit game, columns)
+    match game.page {
+      :market => market_page(edit game, columns)
+      :coins => {
+        coin_page.show(edit game)
+        key_line([
+          ("↑↓", "choose"),
+          ("enter", "mark"),
+          ("tab", "scroll its history"),
+          ("esc", "back"),
+        ])
+      }
+    }
+
+    page_keys(edit game)
   })
 
   if ui.is_pressed(:char('q')) { ui.quit() }
@@ -54,7 +70,7 @@ fn time_of_day(town: Village) -> Text {
   }
 }
 
-fn market_screen(edit game: App, columns: Size) {
+fn market_page(edit game: App, columns: Size) {
   week(game.village)
   scene_width = (columns - sidebar_width - 1).clamp(scene.least_width, widest_scene)
   ui.row(height: :fixed(scene.height), gap: 1, () => {
@@ -70,6 +86,7 @@ fn market_screen(edit game: App, columns: Size) {
     ("f", "festival"),
     ("r", "repair"),
     ("m", "mark"),
+    ("c", "coins"),
     ("q", "quit"),
   ])
   clock_keys(edit game)
@@ -141,6 +158,17 @@ fn steward_keys(edit game: App) {
 
   if ui.is_pressed(:char('f')) { game.book_festival() }
   if ui.is_pressed(:char('r')) { game.repair() }
+}
+
+// A page's own key leads back to the market.
+fn page_keys(edit game: App) {
+  for (key, page) in page_shortcuts {
+    if ui.is_pressed(:char(key)) {
+      game.turn_to(if game.page == page { :market } else { page })
+    }
+  }
+
+  if game.page != :market and ui.is_pressed(:escape) { game.turn_to(:market) }
 }
 
 fn clock_keys(edit game: App) {

@@ -134,3 +134,18 @@ test "the marked coin leaves a trail, and the sidebar lists its payments" {
   expect screen.contains("•••") and screen.contains("Has paid in 1 sale")
   expect screen.contains("Spr 2  Ada  → Ivy  ale")
 }
+
+test "any coin can be marked from the list, and time waits meanwhile" {
+  var player = Player.new()
+  expect player.press("c" + down.repeat(23)).contains("The Wishing Penny")
+  player.wait(5s)
+  expect player.press("\r").contains("◆ The Wishing Penny") and player.game.village.day == 0
+  expect player.press("c" + up + "\x1b").contains("◆ The Wishing Penny")
+}
+
+test "a long history scrolls back to the coin's first holder" {
+  var player = Player.new()
+  while player.game.village.ledger.coins[1].history.size < 20 { player.game.step() }
+  expect not player.press("c" + down).contains("First held")
+  expect player.press("\t\x1b[F").contains("First held by Ada")
+}
