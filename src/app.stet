@@ -84,15 +84,15 @@ fn App.selected_purse(self) -> List<CoinId> {
   @village.ledger.purse(:villager(owner))
 }
 
-// Marks the top coin of the selected purse, and each time after that the next one down.
+// Marks the first coin of the selected purse, and each time after that the next one.
 pub fn App.mark_here(edit self) {
   purse = @selected_purse()
-  top = purse.last() else {
+  if purse.is_empty() {
     @notice = "There's no coin here to mark."
     return
   }
 
-  @marked = if purse.find(@marked) is some(at) and at > 0 { purse[at - 1] } else { top }
+  @marked = purse[if purse.find(@marked) is some(at) { (at + 1) % purse.size } else { 0 }]
 }
 
 pub fn App.pick_up_or_put_down(edit self) {

@@ -60,33 +60,34 @@ pub fn Ledger.new() -> Ledger {
 
 pub fn Ledger.balance(self, holder: Holder) -> Size { @coins.count(coin => coin.holder == holder) }
 
-// A holder's coins, from the bottom of the purse to the top.
-pub fn Ledger.purse(self, holder: Holder) -> List<CoinId> {
+// A holder's coins, in the order that they arrived.
+pub fn Ledger.purse(self, holder: Holder) -> List<CoinId> { purse_of(@coins, holder) }
+
+fn purse_of(coins: [Coin], holder: Holder) -> List<CoinId> {
+  require coins.size == coin_count
+
+  claim every id in result { coins[id].holder == holder }
+
   var ids = List<CoinId>()
   for id in 0..coin_count {
-    if @coins[id].holder == holder { ids.push(id) }
+    if coins[id].holder == holder { ids.push(id) }
   }
 
-  ids.sorted_by(id => @coins[id].arrival())
+  ids.sorted_by(id => coins[id].arrival())
 }
 
-// People pay from the top of the purse, so a hoard is made of the coins that have lain longest.
-fn top_coin(coins: [Coin], holder: Holder) -> Size? {
-  claim (result is none) == (coins.count(coin => coin.holder == holder) == 0)
-  claim if result is some(id) { id < coins.size and coins[id].holder == holder }
-
-  var top: Size? = none
-  for id, coin in coins {
-    if coin.holder != holder { continue }
-    if top is some(best) and coins[best].arrival() > coin.arrival() { continue }
-    top = id
-  }
-
-  top
-}
-
-pub fn Ledger.pay(edit self, day: Int, from: Holder, to: Holder, amount: Amount, reason: Reason) {
-  require from != to and amount <= @balance(from)
+// Coins are spent in the order that they arrived, after the first few, which are the payer's
+// `hoard`.
+pub fn Ledger.pay(
+  edit self,
+  day: Int,
+  from: Holder,
+  to: Holder,
+  amount: Amount,
+  reason: Reason,
+  hoard: Size = 0,
+) {
+  require from != to and hoard + amount <= @balance(from)
 
   // Exactly that many coins go from the payer to the payee, and nobody else's purse changes.
   claim @balance(from) == (old self).balance(from) - amount
@@ -110,7 +111,7 @@ pub fn Ledger.pay(edit self, day: Int, from: Holder, to: Holder, amount: Amount,
   @payment_count += 1
   payment = Payment { number: @payment_count, day, from, to, amount, reason }
   for _ in 0..amount {
-    id = top_coin(@coins, from) else panic("the payer has enough coins")
+    id = purse_of(@coins, from)[hoard]
     @coins[id].hand_over(payment)
   }
 }

@@ -8,28 +8,30 @@ test "each villager starts with two coins, and the toll box with four" {
   expect ledger.balance(:toll_box) == 4
 }
 
-test "the coin that came last is spent first, and remembers its way" {
+test "the coin that came first is spent first, unless it's hoarded, and remembers its way" {
   var ledger = Ledger.new()
   ledger.pay(0, ada, cleo, 1, :sale(:eggs, false))
-  ledger.pay(1, cleo, edie, 1, :sale(:baskets, false))
-  expect ledger.purse(ada) == [0] and ledger.purse(cleo) == [4, 5]
-  expect ledger.purse(edie) == [8, 9, 1]
-  expect ledger.coins[1].history.map(payment => (payment.from, payment.to))
+  ledger.pay(1, cleo, edie, 1, :sale(:baskets, true), hoard: 2)
+  expect ledger.purse(ada) == [1] and ledger.purse(cleo) == [4, 5]
+  expect ledger.purse(edie) == [8, 9, 0]
+  expect ledger.coins[0].history.map(payment => (payment.from, payment.to))
     == [(ada, cleo), (cleo, edie)]
 }
 
 type Party = Int where 0 <= it <= 2
 type Few = Int where 1 <= it <= 4
+type Hoard = Int where 0 <= it <= 2
 
-test "purses agree with plain stacks of coins" (payments: List<(Party, Party, Few)>) {
+test "purses agree with plain queues of coins" (payments: List<(Party, Party, Few, Hoard)>) {
   holders = [ada, cleo, Holder.toll_box]
   var ledger = Ledger.new()
-  var stacks: List<List<CoinId>> = [[0, 1], [4, 5], [20, 21, 22, 23]]
-  for (from, to, amount) in payments {
-    if from == to or amount > stacks[from].size { continue }
-    ledger.pay(0, holders[from], holders[to], amount, :toll)
-    paid = stacks[from].split_off(stacks[from].size - amount)
-    stacks[to].extend(paid.sorted())
-    expect holders.map(holder => ledger.purse(holder)) == stacks
+  var queues: List<List<CoinId>> = [[0, 1], [4, 5], [20, 21, 22, 23]]
+  for (from, to, amount, hoard) in payments {
+    if from == to or hoard + amount > queues[from].size { continue }
+    ledger.pay(0, holders[from], holders[to], amount, :toll, hoard)
+    paid = queues[from][hoard..hoard + amount].sorted()
+    queues[from].remove_range(hoard, hoard + amount)
+    queues[to].extend(paid)
+    expect holders.map(holder => ledger.purse(holder)) == queues
   }
 }

@@ -117,8 +117,9 @@ fn Village.sell(edit self, buyer: Person, seller: Person) {
   claim keeps_toll_and_prices(old self, self)
 
   price = @stall(seller).price
-  is_tight = @household(buyer).spendable(@coins(buyer)) == price
-  @ledger.pay(@day, :villager(buyer), :villager(seller), price, :sale(seller.good, is_tight))
+  hoard = @household(buyer).mood().hoard
+  reason = Reason.sale(seller.good, is_tight: @coins(buyer) == hoard + price)
+  @ledger.pay(@day, :villager(buyer), :villager(seller), price, reason, hoard)
   @stalls[Int(seller)].sell_one()
   @households[Int(buyer)].put_away(seller.good)
   @almanac.record_sale(price)

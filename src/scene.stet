@@ -143,7 +143,7 @@ fn draw_trail(edit frame: Frame, game: App) {
   for i, payment in payments {
     (from, to) = (pitch_of(game.village, payment.from), pitch_of(game.village, payment.to))
     dot = if i == payments.size - 1 { run("•", look.gold) } else { run("·", look.faint) }
-    for (x, y) in route(frame, from, to, 0) { frame.put_row(x, y, [dot]) }
+    for (x, y) in route(frame, from, to, stall_width / 2) { frame.put_row(x, y, [dot]) }
   }
 }
 

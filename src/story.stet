@@ -52,7 +52,7 @@ test "only sales count as trade" {
   (ada, cleo) = (Holder.villager(:ada), Holder.villager(:cleo))
   var books = ledger.Ledger.new()
   books.pay(1, ada, cleo, 2, :sale(:eggs, true))
-  books.pay(2, cleo, ada, 1, :sale(:bread, false))
+  books.pay(2, cleo, ada, 1, :sale(:bread, false), hoard: 2)
   books.pay(3, ada, :toll_box, 1, :toll)
   coin = books.coins[books.purse(:toll_box)[4]]
   expect trade_of(coin) == Trade { sales: 2, tight: 1, by_good: [1, 1, 0, 0, 0] }

@@ -121,18 +121,17 @@ test "m goes through the coins in the selected purse" {
   expect player.press("m").contains("◆ The Lucky Penny")
   expect player.press("m").contains("◆ The Bent Penny")
   screen = player.press(left + "mm")
-  expect screen.contains("●●◆●") and screen.contains("In the toll box")
+  expect screen.contains("●◆●●") and screen.contains("In the toll box")
   expect player.press(left + "m").contains("There's no coin here to mark.")
 }
 
 test "the marked coin leaves a trail, and the sidebar lists its payments" {
   var player = Player.new()
   expect not player.screen().contains("•")
-  _ = player.press(" m")
-  while player.game.village.ledger.coins[1].history.is_empty() { player.game.step() }
+  while player.game.village.ledger.coins[0].history.is_empty() { player.game.step() }
   screen = player.screen()
   expect screen.contains("•••") and screen.contains("Has paid in 1 sale")
-  expect screen.contains("Spr 2  Ada  → Ivy  ale")
+  expect screen.contains("Spr 2  Ada  → Dov  eggs")
 }
 
 test "any coin can be marked from the list, and time waits meanwhile" {

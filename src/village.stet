@@ -6,7 +6,7 @@ import ./almanac { Almanac }
 import ./calendar { Weekday, week_days }
 import ./folk { Good, Person, person_count }
 import ./household { Household }
-import ./ledger { Amount, CoinId, Ledger }
+import ./ledger { Amount, CoinId, Ledger, Reason }
 import ./news { Event, News }
 import ./shopper { Shopper }
 import ./square { Pitch, Square, distance }
@@ -59,7 +59,7 @@ pub fn Village.shopper(self, person: Person) -> Shopper { @shoppers[Int(person)]
 
 pub fn Village.coins(self, person: Person) -> Size { @ledger.balance(:villager(person)) }
 
-// A hoard is the bottom of the purse.
+// A hoard is made of the coins that have lain longest in the purse.
 pub fn Village.is_hoarded(self, id: CoinId) -> Bool {
   :villager(person) = @ledger.coins[id].holder else return false
   @ledger.purse(:villager(person)).first_items(@household(person).mood().hoard).has(id)

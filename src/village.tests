@@ -161,6 +161,13 @@ fn audit(before: Village, after: Village, order: Order) {
     moves.extend(coin.history[before.ledger.coins[id].history.size..])
   }
 
+  // Whatever was hoarded before a turn of the market is still there after it.
+  if before.phase is :trading(_) and after.phase is :trading(_) {
+    for id in 0..ledger.coin_count {
+      if before.is_hoarded(id) { expect after.ledger.coins[id] == before.ledger.coins[id] }
+    }
+  }
+
   // Every payment is remembered by exactly as many coins as were paid.
   payments = Set.of(moves).keys()
   expect payments.size == after.ledger.payment_count - before.ledger.payment_count
