@@ -1,5 +1,6 @@
 // The colors and symbols that all the screens share.
 import extra/tui { Color, Run, Style }
+import ./almanac { Climate }
 import ./folk { Good }
 import ./household { Mood }
 
@@ -31,6 +32,14 @@ pub table mood_style(mood: Mood) -> Style {
   :calm                   => Style { color: :numbered(71) }
   :uneasy                 => gold
   :nervous or :frightened => alarm
+}
+
+pub table climate_style(climate: Climate) -> Style {
+  :flourishing => Style { color: :numbered(71), bold: true }
+  :steady      => strong
+  :sluggish    => gold
+  :famished    => alarm
+  :frozen      => Style { color: :numbered(75), bold: true }
 }
 
 pub fn run(text: Str, style: Style = plain) -> Run { Run { text, style } }

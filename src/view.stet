@@ -1,6 +1,8 @@
 // What the screen shows, and what each key does.
 import extra/term_ui as ui
 import extra/tui { Run, Style }
+import ./advice
+import ./almanac { Figures }
 import ./app { App, Page }
 import ./calendar { Weekday }
 import ./coin_page
@@ -71,7 +73,12 @@ fn time_of_day(town: Village) -> Text {
 }
 
 fn market_page(edit game: App, columns: Size) {
-  week(game.village)
+  ui.row(() => {
+    week(game.village)
+    ui.spacer()
+    pulse(game.village.almanac.last(calendar.week_days))
+  })
+
   scene_width = (columns - sidebar_width - 1).clamp(scene.least_width, widest_scene)
   ui.row(height: :fixed(scene.height), gap: 1, () => {
     ui.canvas(width: :fixed(scene_width), (edit frame) => scene.draw(edit frame, game))
@@ -112,6 +119,19 @@ fn week(town: Village) {
   ui.styled_text(runs, wraps: false)
 }
 
+fn pulse(figures: Figures) {
+  if figures.days == 0 { return }
+  climate = figures.climate()
+  ui.styled_text(
+    [
+      run(climate.name, look.climate_style(climate)),
+      run(" {figures.stocked_percent()}%  "),
+      run("coins ×{figures.coin_speed().to_fixed(1)}", look.gold),
+    ],
+    wraps: false,
+  )
+}
+
 // The newest comes first, and old news fades.
 fn news_lines(town: Village) -> List<List<Run>> {
   town.news.reversed().map(item => [
@@ -132,7 +152,7 @@ fn status_line(edit game: App) {
       style: look.gold,
     )
   } else {
-    ui.label("")
+    ui.label(advice.for_village(game.village), style: Style { italic: true })
   }
 }
 

@@ -148,3 +148,11 @@ test "a long history scrolls back to the coin's first holder" {
   expect not player.press("c" + down).contains("First held")
   expect player.press("\t\x1b[F").contains("First held by Ada")
 }
+
+test "the market page says how trade stands, and what might help" {
+  var player = Player.new()
+  while player.game.village.day < 7 { player.game.step() }
+  screen = player.screen()
+  expect screen.contains("sluggish 62%  coins ×2.7")
+  expect screen.contains("6 coins lie idle in the toll box.")
+}
