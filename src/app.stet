@@ -16,7 +16,7 @@ pub table Pace | beats_per_tick: Size {
 }
 
 // Time passes only on the market page.
-pub type Page = market | coins
+pub type Page = market | coins | almanac
 
 pub type App {
   pub readonly village: Village,
@@ -56,9 +56,13 @@ pub fn App.tick(edit self) {
   if @beats >= beats_per_turn { @step() }
 }
 
+// Each season ends with a look at the almanac.
 pub fn App.step(edit self) {
+  ends_season =
+    @village.phase == :resting and calendar.day_of_season(@village.day) == calendar.season_days
   @beats = 0
   @village.advance()
+  if ends_season { @turn_to(:almanac) }
 }
 
 pub fn App.turn_to(edit self, page: Page) {

@@ -3,6 +3,7 @@ import extra/term_ui as ui
 import extra/tui { Run, Style }
 import ./advice
 import ./almanac { Figures }
+import ./almanac_page
 import ./app { App, Page }
 import ./calendar { Weekday }
 import ./coin_page
@@ -18,7 +19,7 @@ const least_rows = 24
 const sidebar_width = 28
 const widest_scene = 76
 
-const page_shortcuts: List<(Char, Page)> = [('c', :coins)]
+const page_shortcuts: List<(Char, Page)> = [('c', :coins), ('a', :almanac)]
 
 pub fn show(edit game: App) {
   ui.with_size((columns, rows) => {
@@ -29,6 +30,10 @@ pub fn show(edit game: App) {
     header(game)
     match game.page {
       :market => market_page(edit game, columns)
+      :almanac => {
+        almanac_page.show(game.village, columns)
+        key_line([("↑↓", "scroll"), ("esc", "back to the market")])
+      }
       :coins => {
         coin_page.show(edit game)
         key_line([
@@ -94,6 +99,7 @@ fn market_page(edit game: App, columns: Size) {
     ("r", "repair"),
     ("m", "mark"),
     ("c", "coins"),
+    ("a", "almanac"),
     ("q", "quit"),
   ])
   clock_keys(edit game)

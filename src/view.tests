@@ -111,6 +111,7 @@ test "a festival is announced, and an order that's refused says why for a while"
 test "r repairs the selected stall" {
   var player = Player.new()
   while player.game.village.stall(:ada).condition() == :sound { player.game.step() }
+  player.game.turn_to(:market)
   expect player.press("r").contains("is paid to repair Ada's stall.")
   expect player.game.village.stall(:ada).condition() == :sound
 }
@@ -145,6 +146,7 @@ test "any coin can be marked from the list, and time waits meanwhile" {
 test "a long history scrolls back to the coin's first holder" {
   var player = Player.new()
   while player.game.village.ledger.coins[1].history.size < 20 { player.game.step() }
+  player.game.turn_to(:market)
   expect not player.press("c" + down).contains("First held")
   expect player.press("\t\x1b[F").contains("First held by Ada")
 }
@@ -155,4 +157,16 @@ test "the market page says how trade stands, and what might help" {
   screen = player.screen()
   expect screen.contains("sluggish 62%  coins ×2.7")
   expect screen.contains("6 coins lie idle in the toll box.")
+}
+
+test "the almanac opens at the end of a season, and waits to be read" {
+  var player = Player.new()
+  expect player.press("a").contains("Nothing has been sold yet.")
+  _ = player.press("a++")
+  player.wait(30s)
+  expect player.game.village.day == calendar.season_days
+  expect player.screen().contains("Spring, year 1   ★☆☆    sluggish")
+  _ = player.press("\x1b")
+  player.wait(1s)
+  expect player.press("a").contains("Summer, year 1   so far")
 }
