@@ -16,11 +16,11 @@ pub table Pace | beats_per_tick: Size {
 }
 
 // Time passes only on the market page.
-pub type Page = market | coins | almanac
+pub type Page = help | market | coins | almanac | leaving
 
 pub type App {
   pub readonly village: Village,
-  pub readonly page: Page = :market,
+  pub readonly page: Page = :help,
   pub readonly pace: Pace = :normal,
   pub readonly is_paused: Bool = false,
   // How far the clock is toward the village's next step.

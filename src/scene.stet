@@ -49,7 +49,7 @@ fn draw_brackets(edit frame: Frame, pitch: Pitch, style: Style) {
   }
 }
 
-fn picture(game: App, pitch: Pitch) -> List<List<Run>> {
+pub fn picture(game: App, pitch: Pitch) -> List<List<Run>> {
   if pitch == well { return well_picture(game) }
   owner = game.village.square.seller_at(pitch)
     else return ["", " .     . ", "", "", " .     . "].map(row => [run(row, look.faint)])

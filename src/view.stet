@@ -7,6 +7,7 @@ import ./almanac_page
 import ./app { App, Page }
 import ./calendar { Weekday }
 import ./coin_page
+import ./help_page
 import ./look { run }
 import ./scene
 import ./sidebar
@@ -19,20 +20,33 @@ const least_rows = 24
 const sidebar_width = 28
 const widest_scene = 76
 
-const page_shortcuts: List<(Char, Page)> = [('c', :coins), ('a', :almanac)]
+const page_shortcuts: List<(Char, Page)> = [
+  ('c', :coins),
+  ('a', :almanac),
+  ('?', :help),
+  ('q', :leaving),
+]
 
 pub fn show(edit game: App) {
   ui.with_size((columns, rows) => {
     if columns < least_columns or rows < least_rows {
-      return ui.text("The village needs a window of {least_columns} by {least_rows}. It will wait.")
+      ui.text(
+        "The village needs a window of {least_columns} by {least_rows}. It will wait, or q quits."
+      )
+      if ui.is_pressed(:char('q')) { ui.quit() }
+      return
     }
 
     header(game)
     match game.page {
       :market => market_page(edit game, columns)
+      :help => {
+        help_page.show(game)
+        key_line([("enter", "go to the market"), ("?", "this page"), ("q", "quit")])
+      }
       :almanac => {
         almanac_page.show(game.village, columns)
-        key_line([("↑↓", "scroll"), ("esc", "back to the market")])
+        key_line([("↑↓", "scroll"), ("enter", "back to the market")])
       }
       :coins => {
         coin_page.show(edit game)
@@ -43,11 +57,19 @@ pub fn show(edit game: App) {
           ("esc", "back"),
         ])
       }
+      :leaving => leaving_page()
     }
 
     page_keys(edit game)
   })
+}
 
+// A game isn't saved, and q is next to the keys for market days.
+fn leaving_page() {
+  ui.spacer()
+  ui.label("Leave the village? It isn't saved.", align: :center)
+  ui.spacer()
+  key_line([("q", "leave"), ("esc", "stay")])
   if ui.is_pressed(:char('q')) { ui.quit() }
 }
 
@@ -100,7 +122,7 @@ fn market_page(edit game: App, columns: Size) {
     ("m", "mark"),
     ("c", "coins"),
     ("a", "almanac"),
-    ("q", "quit"),
+    ("?", "help"),
   ])
   clock_keys(edit game)
   stall_keys(edit game)
@@ -194,7 +216,9 @@ fn page_keys(edit game: App) {
     }
   }
 
-  if game.page != :market and ui.is_pressed(:escape) { game.turn_to(:market) }
+  if game.page != :market and (ui.is_pressed(:escape) or ui.is_pressed(:enter)) {
+    game.turn_to(:market)
+  }
 }
 
 fn clock_keys(edit game: App) {

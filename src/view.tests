@@ -10,7 +10,7 @@ type Player { game: App, session: ui.Session }
 
 fn Player.new(size: (Int, Int) = (80, 24)) -> Player {
   var player = Player { game: App.new(1), session: ui.Session.new(size) }
-  _ = player.screen()
+  _ = player.press("\r")
   player
 }
 
@@ -54,9 +54,12 @@ test "the pace stops at either end" {
 }
 
 test "the village waits while the window is too small" {
-  var player = Player.new((79, 24))
+  var player = Player.new()
+  player.session.resize((79, 24))
   player.wait(5s)
   expect player.screen().contains("needs a window of 80 by 24") and player.game.village.day == 0
+  _ = player.press("q")
+  expect player.session.has_quit()
 }
 
 test "the arrows choose what the sidebar describes" {
@@ -169,4 +172,36 @@ test "the almanac opens at the end of a season, and waits to be read" {
   _ = player.press("\x1b")
   player.wait(1s)
   expect player.press("a").contains("Summer, year 1   so far")
+}
+
+test "the help fits the smallest window" {
+  var player = Player.new()
+  screen = player.press("?")
+  expect screen.contains("The baker needs eggs") and screen.contains("faster and slower")
+  expect not screen.contains("…")
+}
+
+test "q asks before it quits" {
+  var player = Player.new()
+  expect player.press("q").contains("Leave the village?")
+  expect player.press("\x1b").contains("toll box") and not player.session.has_quit()
+  _ = player.press("qq")
+  expect player.session.has_quit()
+}
+
+test "any keys, in a window of any size, leave a screen that can be drawn" (
+  choices: List<u8>,
+  columns: u8,
+  rows: u8,
+) {
+  var player = Player.new()
+  for choice in choices.first_items(40) {
+    events = player.session.active_events()
+    player.session.send_event(events[choice % events.size])
+    for _ in 0..choice / 32 { player.game.step() }
+    expect player.screen().starts_with("Follow One Coin") or player.session.has_quit()
+  }
+
+  player.session.resize((Int(columns), Int(rows)))
+  _ = player.screen()
 }

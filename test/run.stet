@@ -29,10 +29,10 @@ fn main() {
   :started(child) = exec.start(program, options) else panic("it didn't start")
   terminal = Exec.stream(child, :input) else panic("it has no terminal")
   var screen = tui.Pane.new(80, 24, 0)
-  wait_for(terminal, edit screen, "Follow One Coin")
-  terminal.add("++".bytes)
+  wait_for(terminal, edit screen, "The baker needs eggs")
+  terminal.add("\r++".bytes)
   wait_for(terminal, edit screen, "8 Spring")
-  terminal.add("q".bytes)
+  terminal.add("qq".bytes)
 
   // Read to the end, since it can't end while the terminal's buffer is full.
   while tasks.limit_waits(10s, () => terminal.next()) is not none {}

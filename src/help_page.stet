@@ -1,0 +1,49 @@
+// The page that the game opens on: what it's about, how to read a stall, and the keys.
+import extra/term_ui as ui
+import extra/tui { Run }
+import ./app { App }
+import ./folk { Person }
+import ./ledger { coin_count }
+import ./look { run }
+import ./scene
+import ./village { festival_cost }
+
+const legend = [
+  "The awning, which tears with wear and storms",
+  "What's sold here, and its price in pennies",
+  "The shelf: ■ is for sale, and ~ is too wet to use",
+  "The seller's cupboard, where × means that something has run out",
+  "Their coins, with ○ hoarded and ◆ marked, and their mood",
+]
+
+const keys: List<List<(Str, Text)>> = [
+  [("arrows", "select a pitch"), ("m", "mark a coin in this purse")],
+  [("enter", "pick up or put down a stall"), ("c", "every coin, and its history")],
+  [("1-7", "set the market days"), ("a", "the almanac")],
+  [("f", "hold a festival, for {festival_cost}p"), ("space .", "pause, and take one step")],
+  [("r", "repair a stall, for 1p or 2p"), ("+ -", "faster and slower")],
+]
+
+pub fn show(game: App) {
+  ui.column(height: :fill, gap: 1, padding: (1, 0), () => {
+    ui.text(
+      "\nThe baker needs eggs, the egg seller needs a basket, and everyone is waiting to be paid. "
+        + "The village has only {coin_count} coins, so keep them moving, and keep the cupboards stocked."
+    )
+    ui.text(
+      "Shoppers, drawn as letters, have only a few turns to walk the lanes. A market day leaves less "
+        + "time for work. Nervous people hoard, and worry their neighbors. Festivals calm them."
+    )
+    ui.column(() => {
+      for row, picture in scene.picture(game, game.village.square.pitch_of(Person.ada)) {
+        ui.styled_text(picture + [run("  {legend[row]}", look.faint)], wraps: false)
+      }
+    })
+
+    ui.column(() => for pairs in keys { ui.styled_text(key_row(pairs), wraps: false) })
+  })
+}
+
+fn key_row(pairs: [(Str, Text)]) -> List<Run> {
+  pairs.flat_map(((key, use)) => [run(key.pad_end(8), look.strong), run(use.pad_end(31))])
+}
