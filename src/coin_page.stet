@@ -1,6 +1,8 @@
 // A page that lists every coin, beside the whole history of the one that's selected.
 import extra/term_ui as ui
+import extra/tui { Run }
 import ./app { App }
+import ./calendar
 import ./folk { Good }
 import ./ledger { CoinId, coin_count }
 import ./look { run }
@@ -60,7 +62,8 @@ fn biography(town: Village, id: CoinId) {
   ui.scroll_list("history", payments + 1, row => if row < payments {
     payment = coin.history[payments - 1 - row]
     amount = if payment.amount > 1 { ", 1 of {payment.amount}p" } else { "" }
-    ui.styled_text(sidebar.payment_line(payment) + [run(amount, look.faint)], wraps: false)
+    year: List<Run> = [run("Y{calendar.year(payment.day)} ", look.faint)]
+    ui.styled_text(year + sidebar.payment_line(payment) + [run(amount, look.faint)], wraps: false)
   } else {
     ui.label("First held by {story.holder_name(coin.first_holder)}", style: look.faint)
   })

@@ -36,3 +36,16 @@ test "it says so if there's no terminal" {
   Terminal.attached = false
   expect main() == 1 and Log.lines.any(line => line.contains("can't use the terminal"))
 }
+
+test "--seed chooses the village" {
+  run_as_written()
+  Env.arguments = ["--seed", "7"]
+  Stdin.after(1s, "qq")
+  expect main() == 0 and Stdout.out.contains("use --seed 7.")
+}
+
+test "a seed that isn't a number is refused" {
+  run_as_written()
+  Env.arguments = ["--seed", "seven"]
+  expect main() == 2
+}

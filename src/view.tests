@@ -205,3 +205,31 @@ test "any keys, in a window of any size, leave a screen that can be drawn" (
   player.session.resize((Int(columns), Int(rows)))
   _ = player.screen()
 }
+
+// This is over an hour of play at the fastest pace.
+fn old_game() -> Player {
+  var player = Player.new()
+  while calendar.year(player.game.village.day) < 70 {
+    if player.game.village.toll() > village.festival_cost { player.game.book_festival() }
+    player.game.step()
+  }
+
+  player.game.turn_to(:market)
+  player
+}
+
+test "every page still works after decades, and a history gives its years" {
+  var player = old_game()
+  expect player.screen().contains("Spring, year 70")
+  expect player.press("a").contains("Winter, year 69")
+  expect player.press("c").contains("Y69 ")
+  expect player.press("\t\x1b[F").contains("Y1 Spr 2  Ada")
+}
+
+test "marking and browsing don't change what happens" {
+  var watcher = Player.new(), meddler = Player.new()
+  _ = watcher.press(".".repeat(60))
+  _ = meddler.press(".m{left}mc{down}\raa??.{right}m+".repeat(30))
+  (watched, meddled) = (watcher.game.village.ledger, meddler.game.village.ledger)
+  expect watched.payment_count > 0 and watched.coins == meddled.coins
+}
