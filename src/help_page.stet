@@ -8,6 +8,15 @@ import ./look { run }
 import ./scene
 import ./village { festival_cost }
 
+const introduction: List<Text> = [
+  "The baker needs eggs, the egg seller needs a basket, and everyone is waiting to be paid. "
+    + "The village has only {coin_count} coins, so keep them moving. At the top right, you'll see "
+    + "how well the cupboards were stocked in the last week, and how many times the average coin "
+    + "was spent.",
+  "Shoppers, drawn as letters, have only a few turns to walk the lanes. A market day leaves "
+    + "less time for work. Nervous people hoard, and worry their neighbors. Festivals calm them.",
+]
+
 const legend = [
   "The awning, which tears with wear and storms",
   "What's sold here, and its price in pennies",
@@ -25,15 +34,8 @@ const keys: List<List<(Str, Text)>> = [
 ]
 
 pub fn show(game: App) {
-  ui.column(height: :fill, gap: 1, padding: (1, 0), () => {
-    ui.text(
-      "\nThe baker needs eggs, the egg seller needs a basket, and everyone is waiting to be paid. "
-        + "The village has only {coin_count} coins, so keep them moving, and keep the cupboards stocked."
-    )
-    ui.text(
-      "Shoppers, drawn as letters, have only a few turns to walk the lanes. A market day leaves less "
-        + "time for work. Nervous people hoard, and worry their neighbors. Festivals calm them."
-    )
+  ui.column(height: :fill, gap: 1, padding: (1, 1), () => {
+    for paragraph in introduction { ui.text(paragraph) }
     ui.column(() => {
       for row, picture in scene.picture(game, game.village.square.pitch_of(Person.ada)) {
         ui.styled_text(picture + [run("  {legend[row]}", look.faint)], wraps: false)
