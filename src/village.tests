@@ -100,6 +100,36 @@ test "a storm leaves a stall leaking, and the crier says so" {
   expect village.news.map(item => item.event) == [:storm(:jo), :stall_worn(:jo, :leaky)]
 }
 
+test "a sale is clinched if the buyer has nothing left outside their hoard" {
+  var village = Village.new(1)
+  village.shoppers[Int(Person.ada)].go_home(village.square.pitch_of(:cleo))
+  village.sell(:ada, :cleo)
+  village.sell(:ada, :cleo)
+  village.shoppers[Int(Person.bram)].go_home(village.square.pitch_of(:cleo))
+  village.households[Int(Person.bram)].worry(3)
+  village.sell(:bram, :cleo)
+  expect village.coin_moves().map(payment => payment.reason)
+    == [:sale(:eggs, false), :sale(:eggs, true), :sale(:eggs, true)]
+}
+
+test "a seller counts a shopper who can't afford the price" {
+  var village = Village.new(1)
+  village.stalls[Int(Person.cleo)] = stall_at_two_pennies()
+  village.shoppers[Int(Person.ada)].go_home(village.square.pitch_of(:cleo))
+  village.visit(:ada, :cleo)
+  expect village.stall(:cleo).tally == stall.Tally { too_dear: 1 } and village.coins(:ada) == 2
+}
+
+fn stall_at_two_pennies() -> Stall {
+  var dear = Stall.new()
+  while dear.stock > 0 { dear.sell_one() }
+  dear.miss_sale(:sold_out)
+  dear.close()
+  dear.work(false, true)
+  dear.open()
+  dear
+}
+
 test "each market costs the fullest purse one coin, until the box is full" {
   var village = Village.new(1)
   village.ledger.pay(0, :villager(:ada), :villager(:jo), 1, :sale(:ale, false))
