@@ -17,3 +17,29 @@
 5. A buyer compares only stalls that they have visited, by what they saw there.
 6. Toll money leaves the box only for a festival or a repair that I ordered, and goes to villagers.
 7. Marking a coin, or looking at anything, never changes what happens in the village.
+
+## Other rules that a player would notice
+- The trades form a ring: bakers need eggs, egg sellers baskets, weavers wood, woodcutters ale, and
+  brewers bread. Lacking that supply halves their work, and so does a market day.
+- Everyone uses the four goods that they don't make, and one good goes faster in each season.
+- A market has six turns. In each, a shopper walks one pitch and may buy one item where they stand.
+- Shoppers know who sells what, and where. They learn prices and stock only by visiting, and will
+  walk three pitches to save a coin.
+- A buyer offers all the coins outside their hoard for a good that has run out, and less for spares.
+  A cupboard holds three of each good.
+- Prices run from 1p to 9p. One rises if the seller sold out and turned away someone who could pay.
+  It falls if four or more items are left, or if some are left and a shopper found them too dear.
+- Nerves worsen with a market that sold nothing off a stocked shelf, a nervous neighbor, a storm or
+  a rumor. Good takings, festivals and each new week ease them. The first week has no storm or rumor.
+- The uneasy hoard one coin, the nervous two and the frightened four. A hoard is the coins that have
+  been held longest, and the rest are spent in the order that they arrived.
+- The toll may come out of a hoard. It isn't taken while the box holds eight coins.
+- A festival pays the four poorest villagers 1p each at once. The next day is a market of ten turns,
+  whatever the market days are.
+- A shelf keeps seven items, a leaky one four and a wrecked one just one. A repair costs 1p, or 2p
+  for a wreck, and the poorer woodcutter is paid for it.
+- Moving a stall is free, even during a market. A change of market days leaves an open market alone.
+- Cupboards that are 85% stocked earn three stars, 70% two and 50% one. Below 60%, a village whose
+  coins are moving briskly is "famished", and earns none.
+- Time stands still while a stall is being carried, on any page but the market, and while the window
+  is too small.
