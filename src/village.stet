@@ -1,6 +1,5 @@
 // The whole village, and how its days pass. It uses no ports, so a seed and the player's orders
 // decide everything that happens.
-import arrays
 import random { Rng }
 import ./almanac { Almanac }
 import ./calendar { Weekday, week_days }
@@ -9,7 +8,7 @@ import ./household { Household }
 import ./ledger { Amount, CoinId, Ledger, Reason }
 import ./news { Event, News }
 import ./shopper { Shopper }
-import ./square { Pitch, Square, distance }
+import ./square { Pitch, Square, distance, well }
 import ./stall { Stall }
 
 part market, fortune, steward
@@ -41,12 +40,19 @@ pub type Village {
 pub fn Village.new(seed: Int) -> Village {
   var rng = random.new(seed)
   square = Square.scattered(edit rng)
+  var households = [Household.new(:ada); person_count]
+  var shoppers = [Shopper.new(well); person_count]
+  for i, person in Person.all {
+    households[i] = Household.new(person)
+    shoppers[i] = Shopper.new(square.pitch_of(person))
+  }
+
   Village {
     ledger: Ledger.new(),
     square,
     stalls: [Stall.new(); person_count],
-    households: arrays.filled_by(i => Household.new(Person.all[i])),
-    shoppers: arrays.filled_by(i => Shopper.new(square.pitch_of(Person.all[i]))),
+    households,
+    shoppers,
     rng,
   }
 }

@@ -112,7 +112,7 @@ test "a sale is clinched if the buyer has nothing left outside their hoard" {
     == [:sale(:eggs, false), :sale(:eggs, true), :sale(:eggs, true)]
 }
 
-test "a seller counts a shopper who can't afford the price" {
+test "a seller counts a shopper who won't pay the price" {
   var village = Village.new(1)
   village.stalls[Int(Person.cleo)] = stall_at_two_pennies()
   village.shoppers[Int(Person.ada)].go_home(village.square.pitch_of(:cleo))
