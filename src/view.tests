@@ -1,15 +1,16 @@
 // A Session runs the view with no terminal.
+import ./folk { Person }
 
 const up = "\x1b[A"
 const down = "\x1b[B"
 const right = "\x1b[C"
 const left = "\x1b[D"
 
-// In this village, the cursor starts on Ada, who has the well on her left and Dov above her.
+// In the village of seed 1, the cursor starts on Ada, with the well on her left and Dov above her.
 type Player { game: App, session: ui.Session }
 
-fn Player.new(size: (Int, Int) = (80, 24)) -> Player {
-  var player = Player { game: App.new(1), session: ui.Session.new(size) }
+fn Player.new(size: (Int, Int) = (80, 24), seed: Int = 1) -> Player {
+  var player = Player { game: App.new(seed), session: ui.Session.new(size) }
   _ = player.press("\r")
   player
 }
@@ -74,6 +75,39 @@ test "the sidebar shows only the prices that a villager has seen" {
   var player = Player.new()
   expect player.screen().contains("eggs    1  Cleo ?   Dov ?")
   expect player.press(" .....").contains("Cleo ?   Dov 1p")
+}
+
+// The screen in the first week of a village that's left alone, with this seller selected.
+fn first_week(seed: Int, weekday: calendar.Weekday, phase: village.Phase, seller: Person) -> Text {
+  var player = Player.new(seed: seed)
+  edit game = player.game
+  while (game.village.day, game.village.phase) != (Int(weekday), phase) { game.step() }
+  pitch = game.village.square.pitch_of(seller)
+  game.move_cursor(pitch.column - game.cursor.column, pitch.row - game.cursor.row)
+  player.screen()
+}
+
+// What the sidebar says there of the seller's shelf and tally.
+fn takings(seed: Int, weekday: calendar.Weekday, phase: village.Phase, seller: Person) -> Text {
+  screen = first_week(seed, weekday, phase, seller)
+  shelf = screen.find_bytes(" to sell at ") else panic("no shelf is described")
+  tally = screen.find_bytes("Sold ") else panic("no tally is shown")
+  [shelf - 1, tally].map(at => screen[at..].cut('\n').0.trim()).join(". ")
+}
+
+test takings {
+  4, :tuesday, :trading(6), :edie => "0 to sell at 1p. Sold 5, missed 4"
+  4, :tuesday, :resting, :edie    => "0 to sell at 2p. Sold 5, missed 4"
+  // Bram came with no coins, was paid, and then found her sold out.
+  98, :tuesday, :resting, :cleo   => "0 to sell at 2p. Sold 5, missed 1"
+  // Ivy bought a loaf, and later found another too dear.
+  111, :saturday, :resting, :bram => "1 to sell at 1p. Sold 3, missed 1"
+  // Ivy found her too dear, and later sold out. Hal bought one, and was turned away for a second.
+  94, :saturday, :resting, :edie  => "0 to sell at 3p. Sold 4, missed 2"
+  // Cleo was turned away twice.
+  434, :saturday, :resting, :finn => "0 to sell at 3p. Sold 3, missed 1"
+  // Ivy reached the bare shelf with less than the price on the sign.
+  164, :saturday, :resting, :finn => "0 to sell at 2p. Sold 3, missed 0"
 }
 
 test "Enter picks a stall up and swaps it with another, and time waits meanwhile" {
