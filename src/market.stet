@@ -69,6 +69,16 @@ fn Village.trade(edit self) {
 fn Village.take_turn(edit self, buyer: Person) {
   claim keeps_toll_and_prices(old self, self)
 
+  // A seller notices a shopper who stands at their stall and is let down, whatever came before.
+  claim every seller: Person {
+    (was, now) = ((old self).stall(seller), @stall(seller))
+    offer = (old self).offer(buyer, seller.good)
+    is_there = @shopper(buyer).at == @square.pitch_of(seller)
+    is_turned_away = is_there and was.stock == 0 and offer >= was.price
+    is_put_off = is_there and was.stock > 0 and offer > 0 and now.stock == was.stock
+    (now.tally.sold_out > 0 or not is_turned_away) and (now.tally.too_dear > 0 or not is_put_off)
+  }
+
   goal = match @errand(buyer) {
     :buy(seller) | :look(seller) => seller
     :wait | :done => buyer

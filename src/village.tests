@@ -1,4 +1,5 @@
 import ./ledger { Payment }
+import ./stall { Miss }
 
 fn Village.run_days(edit self, days: Size) {
   end = @day + days
@@ -241,6 +242,68 @@ test "whatever the player does, coins remember just what happened" (
       before = copy village
       village.obey(order)
       audit(before, village, order)
+    }
+  }
+}
+
+data Letdown { buyer: Person, seller: Person, miss: Miss }
+
+// Replays a turn of the market one shopper at a time, and lists those who are seen to stand at a
+// stall and get nothing. It reads no tally, and nobody's notes.
+fn letdowns_between(before: Village, after: Village) -> List<Letdown> {
+  var replay = copy before, order = copy Person.all[..], letdowns = List<Letdown>()
+  replay.rng.shuffle(edit order)
+  for buyer in order {
+    (shelves, coins) = (replay.stalls, replay.coins(buyer))
+    replay.take_turn(buyer)
+    seller = replay.square.seller_at(replay.shopper(buyer).at) else continue
+    shown = shelves[Int(seller)]
+    offer = before.household(buyer).offer(seller.good, coins)
+    if shown.stock == 0 and offer >= shown.price {
+      letdowns.push(Letdown { buyer, seller, miss: :sold_out })
+    } else if shown.stock > 0 and offer > 0 and replay.coins(buyer) == coins {
+      letdowns.push(Letdown { buyer, seller, miss: :too_dear })
+    }
+  }
+
+  expect replay.stalls == after.stalls and replay.shoppers == after.shoppers
+  letdowns
+}
+
+// Checks each seller's count and sign against the letdowns of the latest market.
+fn audit_signs(before: Village, after: Village, letdowns: [Letdown]) {
+  for seller in Person.all {
+    (was, now) = (before.stall(seller), after.stall(seller))
+    here = letdowns.filter(letdown => letdown.seller == seller)
+    expect now.tally.sold_out + now.tally.too_dear
+      == Set.of(here.map(letdown => letdown.buyer)).size
+
+    if before.phase is not :trading(_) or after.phase != :resting {
+      expect now.price == was.price
+    } else if was.stock == 0 and here.any(letdown => letdown.miss == :sold_out) {
+      expect now.price == min(was.price + 1, 9)
+    } else if was.stock >= 4 or (was.stock > 0 and here.any(letdown => letdown.miss == :too_dear)) {
+      expect now.price == max(was.price - 1, 1)
+    } else {
+      expect now.price == was.price
+    }
+  }
+}
+
+test "whatever the player does, counts and prices follow from the shoppers who were let down" (
+  seed: u16,
+  orders: List<Order>,
+) {
+  var village = Village.new(seed), letdowns = List<Letdown>()
+  for order in orders.first_items(30) {
+    for _ in 0..if order is :wait(phases) { phases } else { 1 } {
+      before = copy village
+      village.obey(order)
+      if order is :wait(_) and village.phase is :trading(turns) {
+        if turns == 0 { letdowns.clear() } else { letdowns += letdowns_between(before, village) }
+      }
+
+      audit_signs(before, village, letdowns)
     }
   }
 }
