@@ -17,6 +17,10 @@
 5. A buyer compares only stalls that they have visited, by what they saw there.
 6. Toll money leaves the box only for a festival or a repair that I ordered, and goes to villagers.
 7. Marking a coin, or looking at anything, never changes what happens in the village.
+8. A seller who closes with a bare shelf, having turned away anyone who'd have paid, asks 1p more, up
+   to 9p.
+9. A seller who closes with goods left that anyone found too dear asks 1p less, down to 1p.
+10. "Missed" is the number of different shoppers whose sale that stall missed at the latest market.
 
 ## Other rules that a player would notice
 - The trades form a ring: bakers need eggs, egg sellers baskets, weavers wood, woodcutters ale, and
@@ -27,8 +31,12 @@
   walk three pitches to save a coin.
 - A buyer offers all the coins outside their hoard for a good that has run out, and less for spares.
   A cupboard holds three of each good.
-- Prices run from 1p to 9p. One rises if the seller sold out and turned away someone who could pay.
-  It falls if four or more items are left, or if some are left and a shopper found them too dear.
+- A sale can be missed in any turn that a shopper who'd offer something for the good ends at its
+  stall, whatever they did there earlier. At a bare shelf, it's missed if their offer meets the price
+  on the sign. At a stocked one, it's missed as too dear if they don't buy, whether the price is above
+  their offer or they know of a better deal.
+- Buying later doesn't undo a miss. If a shopper is missed for both reasons, both count toward the price.
+- A price also falls by 1p, down to 1p, if four or more items are left.
 - Nerves worsen with a market that sold nothing off a stocked shelf, a nervous neighbor, a storm or
   a rumor. Good takings, festivals and each new week ease them. The first week has no storm or rumor.
 - The uneasy hoard one coin, the nervous two and the frightened four. A hoard is the coins that have

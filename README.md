@@ -34,6 +34,9 @@ let coins lie in the toll box.
   keeps at least as many coins as their mood makes them hoard.
 - As time passes, a price changes only when a market closes, by at most one coin, and by a rule that
   reads only that seller's price, unsold stock and tally of missed sales.
+- A shopper's turn puts them in a seller's tally of missed sales just when it ends at that stall, and
+  they'd have paid but the shelf is bare, or they'd offer something for what's there but don't buy.
+  It adds nobody else to a tally, and takes nobody out.
 - A shopper takes notes only on the stall where they stand, and sets out to buy only from a stall
   that they have a note of.
 - The passing of time never spends the toll. A festival or a repair takes exactly its cost from the
@@ -45,8 +48,9 @@ let coins lie in the toll box.
 ## What's only tested
 - Each payment in a history matches a real sale, toll, festival or repair, with the right people and
   goods, and the hoarded coins are the ones that stay put. Random games are audited at every step.
-- How missed sales are counted, how shoppers weigh a price against a walk, how fast they walk, and
-  which sales count as clinched.
+- Over a whole market, "missed" counts each shopper once, starting afresh, and the closing prices
+  follow from those who were let down. Random games are audited for this too.
+- How shoppers weigh a price against a walk, how fast they walk, and which sales count as clinched.
 - Work, appetites, nerves and weather. Whole years played by simple policies check that a tended
   market flourishes, that a neglected one freezes, and that it can be thawed.
 - The screens and keys.

@@ -70,13 +70,17 @@ fn Village.take_turn(edit self, buyer: Person) {
   claim keeps_toll_and_prices(old self, self)
 
   // A seller notices a shopper who stands at their stall and is let down, whatever came before.
+  // Nobody else is marked as missed, and no mark is lost.
   claim every seller: Person {
     (was, now) = ((old self).stall(seller), @stall(seller))
     offer = (old self).offer(buyer, seller.good)
-    is_there = @shopper(buyer).at == @square.pitch_of(seller)
-    is_turned_away = is_there and was.stock == 0 and offer >= was.price
-    is_put_off = is_there and was.stock > 0 and offer > 0 and now.stock == was.stock
-    (now.tally.sold_out > 0 or not is_turned_away) and (now.tally.too_dear > 0 or not is_put_off)
+    is_visiting = seller != buyer and @shopper(buyer).at == @square.pitch_of(seller)
+    is_turned_away = is_visiting and was.stock == 0 and offer >= was.price
+    is_put_off = is_visiting and was.stock > 0 and offer > 0 and now.stock == was.stock
+    every i in 0..person_count {
+      now.tally.sold_out[i] == (was.tally.sold_out[i] or (i == Int(buyer) and is_turned_away))
+        and now.tally.too_dear[i] == (was.tally.too_dear[i] or (i == Int(buyer) and is_put_off))
+    }
   }
 
   goal = match @errand(buyer) {
@@ -96,7 +100,6 @@ fn Village.visit(edit self, buyer: Person, seller: Person) {
 
   claim keeps_toll_and_prices(old self, self)
 
-  was_seen_today = @shopper(buyer).note(seller)?.day == @day
   @shoppers[Int(buyer)].look(@square, @stalls, @day)
   offer = @offer(buyer, seller.good)
   shown = @stall(seller)
@@ -105,12 +108,10 @@ fn Village.visit(edit self, buyer: Person, seller: Person) {
     return @sell(buyer, seller)
   }
 
-  // A seller counts each disappointed shopper once, and only at their first visit of the day.
-  if was_seen_today { return }
   if shown.stock > 0 {
-    @stalls[Int(seller)].miss_sale(:too_dear)
+    @stalls[Int(seller)].miss_sale(buyer, :too_dear)
   } else if offer >= shown.price {
-    @stalls[Int(seller)].miss_sale(:sold_out)
+    @stalls[Int(seller)].miss_sale(buyer, :sold_out)
   }
 }
 

@@ -5,7 +5,7 @@ const corner = Pitch { column: 0, row: 0 }
 fn stall_asking(price: Price) -> Stall {
   var stall = Stall.new()
   while stall.stock > 0 { stall.sell_one() }
-  stall.miss_sale(:sold_out)
+  stall.miss_sale(:ada, :sold_out)
   while stall.price < price { stall.close() }
   stall.work(false, true)
   stall

@@ -91,7 +91,7 @@ fn villager(town: Village, person: Person) -> List<List<Run>> {
       run("{shown.stock} to sell at {shown.price}p  "),
       run(if condition == :sound { "" } else { condition.name }, look.alarm),
     ],
-    [run("Sold {tally.sold}, missed {tally.sold_out + tally.too_dear}")],
+    [run("Sold {tally.sold}, missed {tally.missed()}")],
     [run("Cupboard   Prices seen", look.faint)],
   ]
   for good in home.needs() { lines.push(need(town, person, good)) }

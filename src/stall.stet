@@ -1,4 +1,5 @@
 // One seller's shelf, price and awning. A stall knows nothing about any other.
+import ./folk { Person, person_count }
 
 pub const max_price = 9
 pub const max_stock = 7
@@ -22,22 +23,33 @@ pub table Condition | dry_room: Stock | repair_cost: Size {
 // A sale is missed if the shelf is empty, or if the buyer won't pay the price.
 pub type Miss = sold_out | too_dear
 
-// What a seller has noticed since the market last opened.
-pub data Tally { sold: Size = 0, sold_out: Size = 0, too_dear: Size = 0 }
+// What a seller has noticed since the market last opened. Each kind of miss has a mark for each
+// shopper, who may earn both.
+pub data Tally {
+  sold: Size = 0,
+  sold_out: [Bool; person_count] = [false; person_count],
+  too_dear: [Bool; person_count] = [false; person_count],
+}
+
+// A shopper counts once, however often and for whichever reasons their sale was missed.
+pub fn Tally.missed(self) -> Size {
+  Person.all.count(buyer => @sold_out[Int(buyer)] or @too_dear[Int(buyer)])
+}
 
 pub fn next_price(price: Price, unsold: Stock, tally: Tally) -> Price {
-  claim (result > price) == (unsold == 0 and tally.sold_out > 0 and price < max_price)
-  claim (result < price) == (price > 1 and (unsold >= glut or (unsold > 0 and tally.too_dear > 0)))
+  claim (result > price) == (unsold == 0 and tally.sold_out.has(true) and price < max_price)
+  claim (result < price)
+    == (price > 1 and (unsold >= glut or (unsold > 0 and tally.too_dear.has(true))))
 
   // Prices never leap, and goods that are left on the shelf never get dearer.
   claim price - 1 <= result <= price + 1
   claim if unsold > 0 { result <= price }
 
   if unsold == 0 {
-    return if tally.sold_out > 0 { min(price + 1, max_price) } else { price }
+    return if tally.sold_out.has(true) { min(price + 1, max_price) } else { price }
   }
 
-  if unsold >= glut or tally.too_dear > 0 { max(price - 1, 1) } else { price }
+  if unsold >= glut or tally.too_dear.has(true) { max(price - 1, 1) } else { price }
 }
 
 pub type Stall {
@@ -85,10 +97,10 @@ pub fn Stall.sell_one(edit self) {
   @tally.sold += 1
 }
 
-pub fn Stall.miss_sale(edit self, miss: Miss) {
+pub fn Stall.miss_sale(edit self, buyer: Person, miss: Miss) {
   match miss {
-    :sold_out => @tally.sold_out += 1
-    :too_dear => @tally.too_dear += 1
+    :sold_out => @tally.sold_out[Int(buyer)] = true
+    :too_dear => @tally.too_dear[Int(buyer)] = true
   }
 }
 

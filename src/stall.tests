@@ -1,19 +1,25 @@
+fn shoppers(count: Size) -> [Bool; person_count] {
+  var marks = [false; person_count]
+  for i in 0..count { marks[i] = true }
+  marks
+}
+
 test "a seller who sold out and turned people away asks for more" {
-  expect next_price(2, 0, Tally { sold: 3, sold_out: 1 }) == 3
+  expect next_price(2, 0, Tally { sold: 3, sold_out: shoppers(1) }) == 3
   expect next_price(2, 0, Tally { sold: 3 }) == 2
-  expect next_price(max_price, 0, Tally { sold_out: 5 }) == max_price
+  expect next_price(max_price, 0, Tally { sold_out: shoppers(5) }) == max_price
 }
 
 test "a glut, or a buyer who couldn't pay, brings the price down, but not to nothing" {
   expect next_price(3, 4, Tally { sold: 2 }) == 2
-  expect next_price(3, 1, Tally { too_dear: 1 }) == 2
+  expect next_price(3, 1, Tally { too_dear: shoppers(1) }) == 2
   expect next_price(3, 3, Tally {}) == 3
-  expect next_price(1, 7, Tally { too_dear: 4 }) == 1
+  expect next_price(1, 7, Tally { too_dear: shoppers(4) }) == 1
 }
 
 test "last market's misses don't count again" {
   var stall = Stall { stock: 0 }
-  stall.miss_sale(:sold_out)
+  stall.miss_sale(:ada, :sold_out)
   stall.close()
   stall.open()
   stall.close()

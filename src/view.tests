@@ -197,12 +197,13 @@ test "the market page says how trade stands, and what might help" {
 }
 
 test "the almanac opens at the end of a season, and waits to be read" {
-  var player = Player.new()
+  (seed, rating) = each((1, "☆☆☆    frozen"), (2, "★☆☆    sluggish"))
+  var player = Player.new(seed: seed)
   expect player.press("a").contains("Nothing has been sold yet.")
   _ = player.press("a++")
   player.wait(30s)
   expect player.game.village.day == calendar.season_days
-  expect player.screen().contains("Spring, year 1   ★☆☆    sluggish")
+  expect player.screen().contains("Spring, year 1   {rating}")
   _ = player.press("\x1b")
   player.wait(1s)
   expect player.press("a").contains("Summer, year 1   so far")

@@ -48,7 +48,13 @@ test "a seller counts a shopper who finds the shelf bare, but only once" {
   village.shoppers[Int(Person.ada)].go_home(village.square.pitch_of(:cleo))
   village.visit(:ada, :cleo)
   village.visit(:ada, :cleo)
-  expect village.stall(:cleo).tally.sold_out == 1 and village.coins(:ada) == 2
+  expect village.stall(:cleo).tally.sold_out == just(:ada) and village.coins(:ada) == 2
+}
+
+fn just(buyer: Person) -> [Bool; person_count] {
+  var marks = [false; person_count]
+  marks[Int(buyer)] = true
+  marks
 }
 
 test "the baker with no coins waits to be paid, and then goes for eggs" {
@@ -118,13 +124,24 @@ test "a seller counts a shopper who won't pay the price" {
   village.stalls[Int(Person.cleo)] = stall_at_two_pennies()
   village.shoppers[Int(Person.ada)].go_home(village.square.pitch_of(:cleo))
   village.visit(:ada, :cleo)
-  expect village.stall(:cleo).tally == stall.Tally { too_dear: 1 } and village.coins(:ada) == 2
+  expect village.stall(:cleo).tally == stall.Tally { too_dear: just(:ada) }
+  expect village.coins(:ada) == 2
+}
+
+test "buying later doesn't undo a missed sale" {
+  var village = Village.new(1)
+  village.stalls[Int(Person.cleo)] = stall_at_two_pennies()
+  village.shoppers[Int(Person.ada)].go_home(village.square.pitch_of(:cleo))
+  village.visit(:ada, :cleo)
+  village.ledger.pay(0, :villager(:jo), :villager(:ada), 1, :sale(:bread, false))
+  village.visit(:ada, :cleo)
+  expect village.stall(:cleo).tally == stall.Tally { sold: 1, too_dear: just(:ada) }
 }
 
 fn stall_at_two_pennies() -> Stall {
   var dear = Stall.new()
   while dear.stock > 0 { dear.sell_one() }
-  dear.miss_sale(:sold_out)
+  dear.miss_sale(:ada, :sold_out)
   dear.close()
   dear.work(false, true)
   dear.open()
@@ -275,8 +292,7 @@ fn audit_signs(before: Village, after: Village, letdowns: [Letdown]) {
   for seller in Person.all {
     (was, now) = (before.stall(seller), after.stall(seller))
     here = letdowns.filter(letdown => letdown.seller == seller)
-    expect now.tally.sold_out + now.tally.too_dear
-      == Set.of(here.map(letdown => letdown.buyer)).size
+    expect now.tally.missed() == Set.of(here.map(letdown => letdown.buyer)).size
 
     if before.phase is not :trading(_) or after.phase != :resting {
       expect now.price == was.price
