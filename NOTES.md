@@ -1,12 +1,7 @@
 # Notes
 
 ## Open questions
-- The brief gives no ending. The village runs for as long as you like, and each season ends with a
-  report. Nothing is saved between runs.
-- The brief doesn't say who pays the toll. Here it's one coin from the fullest purse after each
-  market. A toll on sales would leave you with no money just when trade freezes.
-- The brief doesn't say how to measure the trade that a coin "made possible". Here it's the sales
-  that the coin helped to pay for, and among those, the ones where the buyer had no coin to spare.
+None.
 
 ## What must always hold
 1. Every coin has exactly one holder, and no coin is ever made or lost.
@@ -23,6 +18,7 @@
 10. "Missed" is the number of different shoppers whose sale that stall missed at the latest market.
 
 ## Other rules that a player would notice
+- Play is endless, and each season ends with a report.
 - The trades form a ring: bakers need eggs, egg sellers baskets, weavers wood, woodcutters ale, and
   brewers bread. Lacking that supply halves their work, and so does a market day.
 - Everyone uses the four goods that they don't make, and one good goes faster in each season.
@@ -41,7 +37,10 @@
   a rumor. Good takings, festivals and each new week ease them. The first week has no storm or rumor.
 - The uneasy hoard one coin, the nervous two and the frightened four. A hoard is the coins that have
   been held longest, and the rest are spent in the order that they arrived.
-- The toll may come out of a hoard. It isn't taken while the box holds eight coins.
+- The toll is one coin from the fullest purse after each market, and may come out of a hoard. It isn't
+  taken while the box holds eight coins.
+- The trade that a coin made possible is the sales that it paid in, and among those, the ones that it
+  clinched, where the buyer had no coin to spare.
 - A festival pays the four poorest villagers 1p each at once. The next day is a market of ten turns,
   whatever the market days are.
 - A shelf keeps seven items, a leaky one four and a wrecked one just one. A repair costs 1p, or 2p
