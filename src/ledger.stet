@@ -60,6 +60,12 @@ pub fn Ledger.new() -> Ledger {
 
 pub fn Ledger.balance(self, holder: Holder) -> Size { @coins.count(coin => coin.holder == holder) }
 
+// The purses and the toll box hold all 24 coins between them, with none counted twice.
+pub proof fn coins_add_up(ledger: Ledger) {
+  claim Person.all.sum(person => ledger.balance(:villager(person))) + ledger.balance(:toll_box)
+    == 24
+}
+
 // A holder's coins, in the order that they arrived.
 pub fn Ledger.purse(self, holder: Holder) -> List<CoinId> { purse_of(@coins, holder) }
 
@@ -87,6 +93,8 @@ pub fn Ledger.pay(
   reason: Reason,
   hoard: Size = 0,
 ) {
+  // Every caller in the game proves this. The plain `require` still stops a test that doesn't.
+  proved require from != to and hoard + amount <= @balance(from)
   require from != to and hoard + amount <= @balance(from)
 
   // Exactly that many coins go from the payer to the payee, and nobody else's purse changes.

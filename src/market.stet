@@ -96,7 +96,7 @@ fn Village.take_turn(edit self, buyer: Person) {
 
 // Shoppers stop at every stall that they pass, and buy there if they know of nowhere better.
 fn Village.visit(edit self, buyer: Person, seller: Person) {
-  proved require @shopper(buyer).at == @square.pitch_of(seller)
+  proved require buyer != seller and @shopper(buyer).at == @square.pitch_of(seller)
 
   claim keeps_toll_and_prices(old self, self)
 
@@ -116,8 +116,8 @@ fn Village.visit(edit self, buyer: Person, seller: Person) {
 }
 
 fn Village.sell(edit self, buyer: Person, seller: Person) {
-  // The buyer is at the stall, and can pay without touching their hoard.
-  proved require @shopper(buyer).at == @square.pitch_of(seller)
+  // The buyer is at someone else's stall, and can pay without touching their hoard.
+  proved require buyer != seller and @shopper(buyer).at == @square.pitch_of(seller)
   proved require @stall(seller).price <= @coins(buyer) - @household(buyer).mood().hoard
 
   // One item goes one way, and the price on the sign goes the other.

@@ -16,6 +16,11 @@ pub fn Village.toll(self) -> Size { @ledger.balance(:toll_box) }
 
 // Ties go by lot, so that nobody is favored for their place in the alphabet.
 fn Village.poorest_first(edit self) -> List<Person> {
+  claim is_permutation(result, Person.all)
+  claim every j in 0..result.size {
+    every i in 0..j { @coins(result[i]) <= @coins(result[j]) }
+  }
+
   var people = copy Person.all[..]
   @rng.shuffle(edit people)
   people.sorted_by(person => @coins(person))
@@ -27,6 +32,10 @@ fn Village.collect_toll(edit self) {
 
   if @toll() >= toll_box_room { return }
   richest = @poorest_first().last() else panic("the village has people in it")
+
+  // The box has only some of the coins, so the fullest purse can't be empty.
+  proof ledger.coins_add_up(@ledger)
+  prove every person: Person { @coins(person) <= @coins(richest) }
   @ledger.pay(@day, :villager(richest), :toll_box, 1, :toll)
 }
 
