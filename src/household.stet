@@ -1,8 +1,10 @@
 // One villager's cupboard and nerves, which decide what they want and what they'll pay for it.
+must only panic explicitly
+
 import ./calendar
 import ./folk { Good, Person, good_count, supply_for }
 
-const max_kept = 3
+pub const max_kept = 3
 const max_nerves = 9
 
 type Kept = Int where 0 <= it <= max_kept

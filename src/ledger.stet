@@ -1,4 +1,6 @@
 // Who holds each coin, and how it got there. `Ledger.pay` is the only way to move a coin.
+must only panic explicitly
+
 import ./folk { Good, Person, person_count }
 
 pub const coin_count = 24
@@ -73,6 +75,7 @@ fn purse_of(coins: [Coin], holder: Holder) -> List<CoinId> {
   require coins.size == coin_count
 
   claim every id in result { coins[id].holder == holder }
+  claim result.size == coins.count(coin => coin.holder == holder)
 
   var ids = List<CoinId>()
   for id in 0..coin_count {

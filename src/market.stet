@@ -120,6 +120,10 @@ fn Village.sell(edit self, buyer: Person, seller: Person) {
   proved require buyer != seller and @shopper(buyer).at == @square.pitch_of(seller)
   proved require @stall(seller).price <= @coins(buyer) - @household(buyer).mood().hoard
 
+  // There's an item on the shelf, and room for it in the cupboard.
+  proved require @stall(seller).stock > 0
+  proved require @household(buyer).kept(seller.good) < household.max_kept
+
   // One item goes one way, and the price on the sign goes the other.
   claim @stall(seller).stock == (old self).stall(seller).stock - 1
   claim @household(buyer).kept(seller.good) == (old self).household(buyer).kept(seller.good) + 1

@@ -1,5 +1,7 @@
 // A villager out shopping. All that they know of the stalls is in their notes, and they can only
 // take a note of the stall that they're standing at.
+must only panic explicitly
+
 import ./folk { Good, Person, person_count }
 import ./square { Pitch, Square, distance }
 import ./stall { Price, Stall }

@@ -1,4 +1,6 @@
 // One seller's shelf, price and awning. A stall knows nothing about any other.
+must only panic explicitly
+
 import ./folk { Person, person_count }
 
 pub const max_price = 9

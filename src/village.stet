@@ -1,5 +1,7 @@
 // The whole village, and how its days pass. It uses no ports, so a seed and the player's orders
 // decide everything that happens.
+must only panic explicitly
+
 import random { Rng }
 import ./almanac { Almanac }
 import ./calendar { Weekday, week_days }
@@ -30,7 +32,7 @@ pub type Village {
   // The latest news, with the newest last.
   pub readonly news: List<News> = [],
   market_days: [Bool; week_days] = [false, true, false, false, false, true, false],
-  festival_day: Size? = none,
+  festival_day: Int? = none,
   stalls: [Stall; person_count],
   households: [Household; person_count],
   shoppers: [Shopper; person_count],
@@ -79,6 +81,8 @@ pub fn Village.toggle_market_day(edit self, weekday: Weekday) {
 }
 
 pub fn Village.move_stall(edit self, person: Person, to: Pitch) {
+  proved require to != well
+
   @square.move(person, to)
   if @phase is not :trading(_) { @send_everyone_home() }
 }
