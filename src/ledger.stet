@@ -50,6 +50,8 @@ fn Coin.arrival(self) -> Int { @history.last()?.number else 0 }
 
 pub type Ledger { pub readonly coins: List<Coin>, pub readonly payment_count: Int }
   claim @coins.size == coin_count
+  // No coin has arrived since the latest payment, so the next one's go to the back of a purse.
+  claim every coin in @coins { coin.arrival() <= @payment_count }
 
 // Each villager starts with two coins, and the rest are in the toll box.
 pub fn Ledger.new() -> Ledger {
@@ -76,9 +78,18 @@ fn purse_of(coins: [Coin], holder: Holder) -> List<CoinId> {
 
   claim every id in result { coins[id].holder == holder }
   claim result.size == coins.count(coin => coin.holder == holder)
+  claim every j in 0..result.size {
+    every i in 0..j {
+      result[i] != result[j] and coins[result[i]].arrival() <= coins[result[j]].arrival()
+    }
+  }
 
   var ids = List<CoinId>()
   for id in 0..coin_count {
+    invariant every j in 0..ids.size {
+      ids[j] < id and every i in 0..j { ids[i] != ids[j] }
+    }
+
     if coins[id].holder == holder { ids.push(id) }
   }
 
@@ -107,7 +118,14 @@ pub fn Ledger.pay(
     other == from or other == to or @balance(other) == (old self).balance(other)
   }
 
+  // The coins that go are the next in the purse after the hoard.
+  spec spent = (old self).purse(from)[hoard..hoard + amount]
+  claim every id in 0..coin_count {
+    (@coins[id].holder != (old @coins)[id].holder) == spent.has(id)
+  }
+
   // A coin that moves gets this payment at the end of its history, and the others are untouched.
+  claim @payment_count == old @payment_count + 1
   claim every id in 0..coin_count {
     is_kept_or_paid((old @coins)[id], @coins[id], Payment {
       number: @payment_count,
@@ -119,15 +137,13 @@ pub fn Ledger.pay(
     })
   }
 
+  purse = @purse(from)
   @payment_count += 1
   payment = Payment { number: @payment_count, day, from, to, amount, reason }
-  for _ in 0..amount {
-    id = purse_of(@coins, from)[hoard]
-    @coins[id].hand_over(payment)
-  }
+  for id in purse[hoard..hoard + amount] { @coins[id].hand_over(payment) }
 }
 
-spec fn is_kept_or_paid(before: Coin, after: Coin, payment: Payment) -> Bool {
+pub spec fn is_kept_or_paid(before: Coin, after: Coin, payment: Payment) -> Bool {
   after.first_holder == before.first_holder
     and if after.holder == before.holder {
       after.history.value == before.history.value

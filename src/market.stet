@@ -131,6 +131,24 @@ fn Village.sell(edit self, buyer: Person, seller: Person) {
   claim @coins(seller) == (old self).coins(seller) + (old self).stall(seller).price
   claim keeps_toll_and_prices(old self, self)
 
+  // The coins that are paid weren't hoarded, and they remember this sale as it happened.
+  spec asked = (old self).stall(seller).price
+  spec spare = (old self).coins(buyer) - (old self).household(buyer).mood().hoard - asked
+  claim every id in 0..coin_count {
+    if (old self).is_hoarded(id) { @ledger.coins[id].holder == (old @ledger).coins[id].holder }
+  }
+
+  claim every id in 0..coin_count {
+    ledger.is_kept_or_paid((old @ledger).coins[id], @ledger.coins[id], Payment {
+      number: @ledger.payment_count,
+      day: @day,
+      from: :villager(buyer),
+      to: :villager(seller),
+      amount: asked,
+      reason: :sale(seller.good, spare == 0),
+    })
+  }
+
   price = @stall(seller).price
   hoard = @household(buyer).mood().hoard
   reason = Reason.sale(seller.good, is_tight: @coins(buyer) == hoard + price)

@@ -7,7 +7,7 @@ import ./almanac { Almanac }
 import ./calendar { Weekday, week_days }
 import ./folk { Good, Person, person_count }
 import ./household { Household }
-import ./ledger { Amount, CoinId, Ledger, Reason }
+import ./ledger { Amount, CoinId, Ledger, Payment, Reason, coin_count }
 import ./news { Event, News }
 import ./shopper { Shopper }
 import ./square { Pitch, Square, distance, well }

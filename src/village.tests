@@ -1,4 +1,3 @@
-import ./ledger { Payment }
 import ./stall { Miss }
 
 fn Village.run_days(edit self, days: Size) {
