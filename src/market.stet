@@ -138,16 +138,14 @@ fn Village.sell(edit self, buyer: Person, seller: Person) {
     if (old self).is_hoarded(id) { @ledger.coins[id].holder == (old @ledger).coins[id].holder }
   }
 
-  claim every id in 0..coin_count {
-    ledger.is_kept_or_paid((old @ledger).coins[id], @ledger.coins[id], Payment {
-      number: @ledger.payment_count,
-      day: @day,
-      from: :villager(buyer),
-      to: :villager(seller),
-      amount: asked,
-      reason: :sale(seller.good, spare == 0),
-    })
-  }
+  claim is_one_payment(
+    old self,
+    self,
+    :villager(buyer),
+    :villager(seller),
+    asked,
+    :sale(seller.good, spare == 0),
+  )
 
   price = @stall(seller).price
   hoard = @household(buyer).mood().hoard

@@ -18,17 +18,29 @@ pub fn Village.toll(self) -> Size { @ledger.balance(:toll_box) }
 fn Village.poorest_first(edit self) -> List<Person> {
   claim is_permutation(result, Person.all)
   claim every j in 0..result.size {
-    every i in 0..j { @coins(result[i]) <= @coins(result[j]) }
+    every i in 0..j {
+      result[i] != result[j] and @coins(result[i]) <= @coins(result[j])
+    }
   }
 
   var people = copy Person.all[..]
   @rng.shuffle(edit people)
-  people.sorted_by(person => @coins(person))
+  ranked = people.sorted_by(person => @coins(person))
+  proof permutation_distinct(ranked, Person.all, person => person)
+  ranked
 }
 
 // The fullest purse pays, whether or not it's hoarded, so even a frozen market can be thawed.
 fn Village.collect_toll(edit self) {
   claim @toll() == (old self).toll() + Int((old self).toll() < toll_box_room)
+  claim if (old self).toll() < toll_box_room {
+    any payer: Person {
+      is_one_payment(old self, self, :villager(payer), :toll_box, 1, :toll)
+        and every other: Person { (old self).coins(other) <= (old self).coins(payer) }
+    }
+  } else {
+    identical(self, old self)
+  }
 
   if @toll() >= toll_box_room { return }
   richest = @poorest_first().last() else panic("the village has people in it")
@@ -39,6 +51,20 @@ fn Village.collect_toll(edit self) {
   @ledger.pay(@day, :villager(richest), :toll_box, 1, :toll)
 }
 
+spec fn gain(before: Village, after: Village, person: Person) -> Int {
+  after.coins(person) - before.coins(person)
+}
+
+spec fn is_kept_or_paid_for_music(before: Coin, after: Coin, day: Int) -> Bool {
+  if after.holder == before.holder { return after.history.value == before.history.value }
+  payment = after.history.last() else return false
+  before.holder == :toll_box
+    and after.history.value == before.history.value + [payment]
+    and payment.day == day
+    and payment.amount == 1
+    and payment.reason == :festival
+}
+
 // The poorest are hired at once, and the festival is the next day.
 pub fn Village.book_festival(edit self) {
   claim succeeds == ((old self).toll() >= festival_cost and not (old self).is_festival_booked())
@@ -46,15 +72,48 @@ pub fn Village.book_festival(edit self) {
     @toll() == (old self).toll() - festival_cost and @is_festival_booked()
   }
 
+  // Four villagers get a coin each, and nobody who's passed over was poorer than one of them.
+  claim if succeeds {
+    Person.all.sum(person => @coins(person))
+      == Person.all.sum(person => (old self).coins(person)) + 4
+  }
+
+  claim every person: Person { 0 <= gain(old self, self, person) <= 1 }
+  claim every paid: Person {
+    every other: Person {
+      if gain(old self, self, paid) > gain(old self, self, other) {
+        (old self).coins(paid) <= (old self).coins(other)
+      }
+    }
+  }
+
+  // A coin moves only from the box, and remembers that it paid for a festival.
+  claim every id in 0..coin_count {
+    is_kept_or_paid_for_music((old @ledger).coins[id], @ledger.coins[id], @day)
+  }
+
   claim if fails { identical(self, old self) }
 
   if @is_festival_booked() { fail Refusal.already_booked }
   if @toll() < festival_cost { fail Refusal.costs(festival_cost) }
   hired = copy @poorest_first()[..festival_cost]
-  for person in hired {
+  prove every other: Person {
+    hired.has(other) or every paid in hired { @coins(paid) <= @coins(other) }
+  }
+
+  for at, person in hired {
+    invariant every other: Person { gain(old self, self, other) == Int(hired[..at].has(other)) }
+    invariant @toll() == (old self).toll() - at
+    invariant every id in 0..coin_count {
+      is_kept_or_paid_for_music((old @ledger).coins[id], @ledger.coins[id], @day)
+    }
+
+    prove not hired[..at].has(person)
     @ledger.pay(@day, :toll_box, :villager(person), 1, :festival)
   }
 
+  proof ledger.coins_add_up(old @ledger)
+  proof ledger.coins_add_up(@ledger)
   @festival_day = @day + 1
   @announce(:festival_booked(hired))
 }
@@ -75,6 +134,17 @@ pub fn Village.repair(edit self, owner: Person) {
   claim succeeds == (0 < cost <= (old self).toll())
   claim if succeeds {
     @toll() == (old self).toll() - cost and @stall(owner).condition() == :sound
+  }
+
+  // All of it goes to one woodcutter, and the other wasn't poorer.
+  claim if succeeds {
+    any paid: Person {
+      paid.good == :wood
+        and is_one_payment(old self, self, :toll_box, :villager(paid), cost, :repair)
+        and every other: Person {
+          other.good != :wood or (old self).coins(paid) <= (old self).coins(other)
+        }
+    }
   }
 
   claim if fails { identical(self, old self) }

@@ -7,7 +7,7 @@ import ./almanac { Almanac }
 import ./calendar { Weekday, week_days }
 import ./folk { Good, Person, person_count }
 import ./household { Household }
-import ./ledger { Amount, CoinId, Ledger, Payment, Reason, coin_count }
+import ./ledger { Amount, Coin, CoinId, Holder, Ledger, Payment, Reason, coin_count }
 import ./news { Event, News }
 import ./shopper { Shopper }
 import ./square { Pitch, Square, distance, well }
@@ -66,6 +66,28 @@ pub fn Village.household(self, person: Person) -> Household { @households[Int(pe
 pub fn Village.shopper(self, person: Person) -> Shopper { @shoppers[Int(person)] }
 
 pub fn Village.coins(self, person: Person) -> Size { @ledger.balance(:villager(person)) }
+
+// Between these two moments, just this payment was made. Its coins remember it, and the others are
+// untouched.
+spec fn is_one_payment(
+  before: Village,
+  after: Village,
+  from: Holder,
+  to: Holder,
+  amount: Amount,
+  reason: Reason,
+) -> Bool {
+  (was, now) = (before.ledger, after.ledger)
+  payment = Payment { number: now.payment_count, day: before.day, from, to, amount, reason }
+  now.balance(from) == was.balance(from) - amount
+    and now.balance(to) == was.balance(to) + amount
+    and every other: Holder {
+      other == from or other == to or now.balance(other) == was.balance(other)
+    }
+    and every id in 0..coin_count {
+      ledger.is_kept_or_paid(was.coins[id], now.coins[id], payment)
+    }
+}
 
 // A hoard is made of the coins that have lain longest in the purse.
 pub fn Village.is_hoarded(self, id: CoinId) -> Bool {
