@@ -43,6 +43,8 @@ pub type App {
     book_festival,
     repair,
   ] { identical(@village, old @village) }
+  // Only a festival or a repair spends the toll.
+  claim every method except [book_festival, repair] { @village.toll() >= (old @village).toll() }
 
 pub fn App.new(seed: Int) -> App {
   town = Village.new(seed)
@@ -100,6 +102,13 @@ pub fn App.mark_here(edit self) {
 }
 
 pub fn App.pick_up_or_put_down(edit self) {
+  // Picking a stall up leaves the village as it was, and so does trying to put it on the well.
+  claim if old @carried is some(moved) and old @cursor != square.well {
+    @village.square.pitch_of(moved) == old @cursor and @carried is none
+  } else {
+    identical(@village, old @village) and @carried == (old @carried else (old self).selected())
+  }
+
   owner = @carried else {
     @carried = @selected()
     if @carried is none { @notice = "There's no stall here to move." }
@@ -120,10 +129,19 @@ pub fn App.cancel_move(edit self) { @carried = none }
 pub fn App.toggle_market_day(edit self, weekday: Weekday) { @village.toggle_market_day(weekday) }
 
 pub fn App.book_festival(edit self) {
+  // An order that spends nothing changes nothing.
+  claim @village.toll() < (old @village).toll() or identical(@village, old @village)
+
   @village.book_festival() catch refusal { @explain(refusal) }
 }
 
 pub fn App.repair(edit self) {
+  // It's the selected stall that's repaired, or else nothing changes.
+  claim identical(@village, old @village)
+    or (@selected() is some(chosen)
+      and (old @village).stall(chosen).condition() != :sound
+      and @village.stall(chosen).condition() == :sound)
+
   owner = @selected() else {
     @notice = "There's no stall here to repair."
     return

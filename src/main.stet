@@ -7,7 +7,17 @@ import screen_io { ScreenIo }
 import terminal
 import extra/term_ui as ui
 import ./app { App }
+import ./ledger { Ledger }
 import ./view
+import ./village { Village }
+
+// Anywhere in the program, coins move only in these four ways.
+claim never uses Ledger.pay except [
+  Village.sell,
+  Village.collect_toll,
+  Village.book_festival,
+  Village.repair,
+]
 
 // Tend a village market with very few coins, and follow one on its travels.
 data Options {

@@ -8,6 +8,7 @@ import ./app { App, Page }
 import ./calendar { Weekday }
 import ./coin_page
 import ./help_page
+import ./ledger { Ledger }
 import ./look { run }
 import ./scene
 import ./sidebar
@@ -27,7 +28,31 @@ const page_shortcuts: List<(Char, Page)> = [
   ('q', :leaving),
 ]
 
+spec fn was_ordered() -> Bool {
+  any ui.is_pressed(key, _, _) returned is_down {
+    is_down and key is :enter | :char('.' | 'f' | 'r' | '1'..='7')
+  }
+}
+
 pub fn show(edit game: App) {
+  // Nothing that's done on another page changes the village.
+  claim if old game.page != :market { identical(game.village, old game.village) }
+
+  // Nor does anything else, unless the clock ticks, or a key asks for a step or gives an order.
+  claim identical(game.village, old game.village) or ui.every returned true or was_ordered()
+
+  // The toll is spent only at the press of its key.
+  claim before Village.book_festival(_) {
+    last ui.is_pressed(key, _, _) returned true and key == :char('f')
+  }
+
+  claim before Village.repair(_, _) {
+    last ui.is_pressed(key, _, _) returned true and key == :char('r')
+  }
+
+  // The coins of a game are never swapped for new ones.
+  claim never uses Ledger.new
+
   ui.with_size((columns, rows) => {
     if columns < least_columns or rows < least_rows {
       ui.text(
@@ -200,7 +225,11 @@ fn stall_keys(edit game: App) {
 }
 
 fn steward_keys(edit game: App) {
+  claim identical(game.village, old game.village) or was_ordered()
+
   for i, digit in "1234567".char_list() {
+    invariant identical(game.village, old game.village) or was_ordered()
+
     if ui.is_pressed(:char(digit)) { game.toggle_market_day(Weekday.all[i]) }
   }
 

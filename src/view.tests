@@ -129,6 +129,21 @@ test "Esc leaves a stall where it was" {
   expect player.game.village.square == App.new(1).village.square and player.game.carried is none
 }
 
+// Villages have no `==`, so they're compared by their coins' histories four weeks on.
+fn future(take town: Village) -> List<ledger.Coin> {
+  end = town.day + calendar.season_days
+  while town.day < end { town.advance() }
+  town.ledger.coins
+}
+
+test "picking a stall up, and leaving it or putting it back, changes nothing at any time of day" {
+  var player = Player.new()
+  _ = player.press(".".repeat(each(0, 5, 10)))
+  before = copy player.game.village
+  _ = player.press(each("\r", "\r{up}\x1b", "\r{left}\r", "\r\r"))
+  expect future(player.game.village) == future(before)
+}
+
 test "the digits set the market days" {
   var player = Player.new()
   expect player.press("12").contains("1[Mon] 2 Tue  3 Wed  4 Thu  5 Fri  6[Sat] 7 Sun")
@@ -267,4 +282,5 @@ test "marking and browsing don't change what happens" {
   _ = meddler.press(".m{left}mc{down}\raa??.{right}m+".repeat(30))
   (watched, meddled) = (watcher.game.village.ledger, meddler.game.village.ledger)
   expect watched.payment_count > 0 and watched.coins == meddled.coins
+  expect future(watcher.game.village) == future(meddler.game.village)
 }

@@ -38,6 +38,8 @@ pub type Village {
   shoppers: [Shopper; person_count],
   rng: Rng,
 }
+  // Only a festival or a repair spends the toll.
+  claim every pub method except [book_festival, repair] { @toll() >= (old self).toll() }
 
 pub fn Village.new(seed: Int) -> Village {
   var rng = random.new(seed)
