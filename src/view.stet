@@ -41,6 +41,9 @@ pub fn show(edit game: App) {
   // Nor does anything else, unless the clock ticks, or a key asks for a step or gives an order.
   claim identical(game.village, old game.village) or ui.every returned true or was_ordered()
 
+  // Time stands still while a stall is being carried.
+  claim if old game.carried is not none { App.step never called }
+
   // The toll is spent only at the press of its key.
   claim before Village.book_festival(_) {
     last ui.is_pressed(key, _, _) returned true and key == :char('f')
@@ -253,7 +256,7 @@ fn page_keys(edit game: App) {
 fn clock_keys(edit game: App) {
   if game.is_running() and ui.every("tick", tick) { game.tick() }
   if ui.is_pressed(:char(' ')) { game.toggle_pause() }
-  if ui.is_pressed(:char('.')) { game.step() }
+  if game.carried is none and ui.is_pressed(:char('.')) { game.step() }
   if ui.is_pressed(:char('+')) or ui.is_pressed(:char('=')) { game.change_pace(1) }
   if ui.is_pressed(:char('-')) { game.change_pace(-1) }
 }

@@ -123,6 +123,12 @@ test "Enter picks a stall up and swaps it with another, and time waits meanwhile
   expect town.day == 0 and player.game.is_running()
 }
 
+test "the key for one step waits too while a stall is being carried" {
+  var player = Player.new()
+  expect player.press("\r...").contains("Mon 1 Spring, year 1  at work")
+  expect player.press("\x1b.").contains("Mon 1 Spring, year 1  nightfall")
+}
+
 test "Esc leaves a stall where it was" {
   var player = Player.new()
   _ = player.press("\r" + up + "\x1b")
