@@ -33,6 +33,17 @@ pub fn Village.errand(self, buyer: Person) -> Errand {
   // Nobody sets out to buy from a stall that they've never visited.
   claim if result is :buy(seller) { @shopper(buyer).note(seller) is not none }
 
+  // It's the best that they know of, and they don't give up while they know of one that would do.
+  claim if result is :buy(seller) {
+    @shopper(buyer).best_stall(seller.good, @offer(buyer, seller.good), @square, @day) == seller
+  }
+
+  claim if result is :wait | :done {
+    every good: Good {
+      @shopper(buyer).best_stall(good, @offer(buyer, good), @square, @day) is none
+    }
+  }
+
   home = @household(buyer)
   walker = @shopper(buyer)
   wanted = Good.all.filter(good => @offer(buyer, good) > 0)
@@ -52,6 +63,27 @@ pub fn Village.errand(self, buyer: Person) -> Errand {
   if home.lacks().is_empty() { :done } else { :wait }
 }
 
+// Where a buyer is headed depends only on the day, the layout, and their own place, notes,
+// household and purse. Every price and shelf may differ, and so may all that the others know.
+pub proof fn errand_uses_only_what_is_known(a: Village, b: Village, buyer: Person) {
+  require a.day == b.day and a.square == b.square and a.shopper(buyer) == b.shopper(buyer)
+  require a.household(buyer) == b.household(buyer) and a.coins(buyer) == b.coins(buyer)
+
+  claim a.errand(buyer) == b.errand(buyer)
+}
+
+// The shopper has walked at most one pitch, and any new note is today's price where they now stand.
+spec fn walks_and_looks(before: Village, after: Village, buyer: Person) -> Bool {
+  (was, now) = (before.shopper(buyer), after.shopper(buyer))
+  distance(was.at, now.at) <= 1 and every seller: Person {
+    now.note(seller) == was.note(seller)
+      or (now.at == before.square.pitch_of(seller)
+        and now.note(seller) is some(note)
+        and note.day == before.day
+        and note.price == before.stall(seller).price)
+  }
+}
+
 spec fn keeps_toll_and_prices(before: Village, after: Village) -> Bool {
   after.toll() == before.toll()
     and every person: Person { after.stall(person).price == before.stall(person).price }
@@ -60,10 +92,18 @@ spec fn keeps_toll_and_prices(before: Village, after: Village) -> Bool {
 // The order changes with each turn, so that nobody always gets the last loaf.
 fn Village.trade(edit self) {
   claim keeps_toll_and_prices(old self, self)
+  claim every buyer: Person { walks_and_looks(old self, self, buyer) }
 
   var order = copy Person.all[..]
   @rng.shuffle(edit order)
-  for buyer in order { @take_turn(buyer) }
+  proof permutation_distinct(order, Person.all, person => person)
+  for at, buyer in order {
+    invariant @day == old @day and @square == old @square and keeps_toll_and_prices(old self, self)
+    invariant every person: Person { walks_and_looks(old self, self, person) }
+    invariant every person in order[at..] { @shopper(person) == (old self).shopper(person) }
+
+    @take_turn(buyer)
+  }
 }
 
 fn Village.take_turn(edit self, buyer: Person) {
@@ -83,6 +123,37 @@ fn Village.take_turn(edit self, buyer: Person) {
     }
   }
 
+  // They take one step on their errand, or toward home if they have none.
+  spec target = if (old self).errand(buyer) is :buy(owner) | :look(owner) { owner } else { buyer }
+  claim @shopper(buyer).at == (old self).shopper(buyer).at.step_toward(@square.pitch_of(target))
+
+  // They note just the stall where they then stand, as they found it. Nobody else learns a thing.
+  claim every seller: Person {
+    shown = (old self).stall(seller)
+    @shopper(buyer).note(seller)
+      == if seller != buyer and @shopper(buyer).at == @square.pitch_of(seller) {
+        some(Note { day: @day, price: shown.price, is_sold_out: shown.stock == 0 })
+      } else {
+        (old self).shopper(buyer).note(seller)
+      }
+  }
+
+  claim every other: Person {
+    other == buyer or @shopper(other) == (old self).shopper(other)
+  }
+
+  // They buy there just if their notes then make it the best stall. Otherwise nothing changes
+  // hands.
+  claim if @square.seller_at(@shopper(buyer).at) is some(seller)
+      and seller != buyer
+      and @shopper(buyer)
+          .best_stall(seller.good, (old self).offer(buyer, seller.good), @square, @day)
+        == seller {
+    is_sale(old self, self, buyer, seller)
+  } else {
+    is_no_sale(old self, self)
+  }
+
   goal = match @errand(buyer) {
     :buy(seller) | :look(seller) => seller
     :wait | :done => buyer
@@ -99,6 +170,13 @@ fn Village.visit(edit self, buyer: Person, seller: Person) {
   proved require buyer != seller and @shopper(buyer).at == @square.pitch_of(seller)
 
   claim keeps_toll_and_prices(old self, self)
+  claim if @shopper(buyer)
+        .best_stall(seller.good, (old self).offer(buyer, seller.good), @square, @day)
+      == seller {
+    is_sale(old self, self, buyer, seller)
+  } else {
+    is_no_sale(old self, self)
+  }
 
   @shoppers[Int(buyer)].look(@square, @stalls, @day)
   offer = @offer(buyer, seller.good)
@@ -115,6 +193,27 @@ fn Village.visit(edit self, buyer: Person, seller: Person) {
   }
 }
 
+// One item has gone from the shelf to the cupboard, the price on the sign has gone the other way,
+// and no other goods or coins have moved.
+spec fn is_sale(before: Village, after: Village, buyer: Person, seller: Person) -> Bool {
+  price = before.stall(seller).price
+  every person: Person {
+    after.stall(person).stock == before.stall(person).stock - Int(person == seller)
+      and gain(before, after, person)
+        == (if person == seller { price } else if person == buyer { -price } else { 0 })
+      and every good: Good {
+        after.household(person).kept(good)
+          == before.household(person).kept(good) + Int(person == buyer and good == seller.good)
+      }
+  }
+}
+
+spec fn is_no_sale(before: Village, after: Village) -> Bool {
+  identical(after.ledger, before.ledger)
+    and after.households == before.households
+    and every person: Person { after.stall(person).stock == before.stall(person).stock }
+}
+
 fn Village.sell(edit self, buyer: Person, seller: Person) {
   // The buyer is at someone else's stall, and can pay without touching their hoard.
   proved require buyer != seller and @shopper(buyer).at == @square.pitch_of(seller)
@@ -129,6 +228,7 @@ fn Village.sell(edit self, buyer: Person, seller: Person) {
   claim @household(buyer).kept(seller.good) == (old self).household(buyer).kept(seller.good) + 1
   claim @coins(buyer) == (old self).coins(buyer) - (old self).stall(seller).price
   claim @coins(seller) == (old self).coins(seller) + (old self).stall(seller).price
+  claim is_sale(old self, self, buyer, seller)
   claim keeps_toll_and_prices(old self, self)
 
   // The coins that are paid weren't hoarded, and they remember this sale as it happened.

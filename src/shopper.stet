@@ -67,6 +67,11 @@ pub fn Shopper.best_stall(self, good: Good, offer: Size, square: Square, day: Si
     chosen.good == good and @note(chosen) is some(note) and note.price <= offer
   }
 
+  // It isn't one that they've found sold out today.
+  claim if result is some(chosen) and @note(chosen) is some(note) {
+    not (note.is_sold_out and note.day == day)
+  }
+
   // No other stall that they know of would be a better deal.
   claim every other: Person {
     if other.good == good and @cost(other, offer, square, day) is some(other_cost) {

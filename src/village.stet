@@ -9,7 +9,7 @@ import ./folk { Good, Person, person_count }
 import ./household { Household }
 import ./ledger { Amount, Coin, CoinId, Holder, Ledger, Payment, Reason, coin_count }
 import ./news { Event, News }
-import ./shopper { Shopper }
+import ./shopper { Note, Shopper }
 import ./square { Pitch, Square, distance, well }
 import ./stall { Stall }
 
