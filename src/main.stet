@@ -8,6 +8,7 @@ import terminal
 import extra/term_ui as ui
 import ./app { App }
 import ./ledger { Ledger }
+import ./stall { Stall }
 import ./view
 import ./village { Village }
 
@@ -18,6 +19,10 @@ claim never uses Ledger.pay except [
   Village.book_festival,
   Village.repair,
 ]
+
+// Sales are made or missed only in a shopper's turn.
+claim never uses Village.sell except [Village.take_turn]
+claim never uses Stall.miss_sale except [Village.take_turn]
 
 // Tend a village market with very few coins, and follow one on its travels.
 data Options {

@@ -84,6 +84,24 @@ spec fn walks_and_looks(before: Village, after: Village, buyer: Person) -> Bool 
   }
 }
 
+spec fn marks(town: Village, seller: Person, buyer: Person) -> (Bool, Bool) {
+  tally = town.stall(seller).tally
+  (tally.sold_out[Int(buyer)], tally.too_dear[Int(buyer)])
+}
+
+// No missed sale is forgotten, and whoever is newly marked as missed now stands at that stall.
+spec fn marks_only_visitors(before: Village, after: Village) -> Bool {
+  every seller: Person {
+    every buyer: Person {
+      (was, now) = (marks(before, seller, buyer), marks(after, seller, buyer))
+      was == now
+        or (was.0 <= now.0
+          and was.1 <= now.1
+          and after.shopper(buyer).at == before.square.pitch_of(seller))
+    }
+  }
+}
+
 spec fn keeps_toll_and_prices(before: Village, after: Village) -> Bool {
   after.toll() == before.toll()
     and every person: Person { after.stall(person).price == before.stall(person).price }
@@ -93,6 +111,7 @@ spec fn keeps_toll_and_prices(before: Village, after: Village) -> Bool {
 fn Village.trade(edit self) {
   claim keeps_toll_and_prices(old self, self)
   claim every buyer: Person { walks_and_looks(old self, self, buyer) }
+  claim marks_only_visitors(old self, self)
 
   var order = copy Person.all[..]
   @rng.shuffle(edit order)
@@ -100,6 +119,13 @@ fn Village.trade(edit self) {
   for at, buyer in order {
     invariant @day == old @day and @square == old @square and keeps_toll_and_prices(old self, self)
     invariant every person: Person { walks_and_looks(old self, self, person) }
+    invariant marks_only_visitors(old self, self)
+    invariant every person in order[at..] {
+      every seller: Person {
+        marks(self, seller, person) == marks(old self, seller, person)
+      }
+    }
+
     invariant every person in order[at..] { @shopper(person) == (old self).shopper(person) }
 
     @take_turn(buyer)

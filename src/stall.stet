@@ -35,6 +35,11 @@ pub data Tally {
 
 // A shopper counts once, however often and for whichever reasons their sale was missed.
 pub fn Tally.missed(self) -> Size {
+  claim result == range_list(0, person_count).count(i => @sold_out[i] or @too_dear[i])
+
+  // Nobody who was missed is overlooked.
+  claim (result == 0) == not (@sold_out.has(true) or @too_dear.has(true))
+
   Person.all.count(buyer => @sold_out[Int(buyer)] or @too_dear[Int(buyer)])
 }
 
@@ -46,6 +51,9 @@ pub fn next_price(price: Price, unsold: Stock, tally: Tally) -> Price {
   // Prices never leap, and goods that are left on the shelf never get dearer.
   claim price - 1 <= result <= price + 1
   claim if unsold > 0 { result <= price }
+
+  // A shortage can take a price up to 9p, and no higher.
+  claim if unsold == 0 and tally.sold_out.has(true) { result == min(price + 1, 9) }
 
   if unsold == 0 {
     return if tally.sold_out.has(true) { min(price + 1, max_price) } else { price }

@@ -40,8 +40,21 @@ pub type Village {
 }
   // Only a festival or a repair spends the toll.
   claim every pub method except [book_festival, repair] { @toll() >= (old self).toll() }
+  // The player's orders change no price, no tally and nobody's notes.
+  claim every pub method except [advance] {
+    every person: Person {
+      @stall(person).price == (old self).stall(person).price
+        and @stall(person).tally == (old self).stall(person).tally
+        and @shopper(person).notes == (old self).shopper(person).notes
+    }
+  }
 
 pub fn Village.new(seed: Int) -> Village {
+  // Nobody has seen a stall yet.
+  claim every buyer: Person {
+    every seller: Person { result.shopper(buyer).note(seller) is none }
+  }
+
   var rng = random.new(seed)
   square = Square.scattered(edit rng)
   var households = [Household.new(:ada); person_count]
@@ -129,6 +142,36 @@ pub fn Village.advance(edit self) {
       } else {
         before.price
       }
+  }
+
+  // A market opens on a market day or a festival, and closes after six turns, or a festival's ten.
+  claim match old @phase {
+    :working if @is_festival() or @is_market_day(calendar.weekday(@day)) => @phase == :trading(0)
+    :trading(turns) if turns < (if @is_festival() { 10 } else { 6 }) =>
+      @phase is :trading(next) and next == turns + 1
+    :working | :trading(_) => @phase == :resting
+    :resting => @phase == :working
+  }
+
+  claim @day == old @day + Int(old @phase == :resting)
+
+  // A tally starts afresh with each market, and is kept from its last turn until the next one
+  // opens.
+  claim every person: Person {
+    match @phase {
+      :trading(0) => @stall(person).tally.sold == 0 and @stall(person).tally.missed() == 0
+      :trading(_) => marks_only_visitors(old self, self)
+      :working | :resting => @stall(person).tally == (old self).stall(person).tally
+    }
+  }
+
+  // Shoppers learn nothing except in a turn of a market.
+  claim every buyer: Person {
+    if old @phase is :trading(_) and @phase is :trading(_) {
+      walks_and_looks(old self, self, buyer)
+    } else {
+      @shopper(buyer).notes == (old self).shopper(buyer).notes
+    }
   }
 
   match @phase {
