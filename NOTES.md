@@ -1,7 +1,10 @@
 # Notes
 
 ## Open questions
-None.
+- Who should win when a stall is 1p cheaper and exactly three pitches farther? Shoppers "will walk
+  three pitches to save a coin", but the two deals then tie, and the seller who's first in the
+  alphabet gets the sale, even if they're the dearer. I left that, since favoring the cheaper stall
+  changes how seeds play out: in a trial, seed 4 of the thawing test fell from two stars or more to one.
 
 ## What must always hold
 1. Every coin has exactly one holder, and no coin is ever made or lost.

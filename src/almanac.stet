@@ -77,6 +77,19 @@ pub fn Almanac.periods(self, days: Size) -> List<Figures> {
   @finished_days.chunks(days).map(period => total(period))
 }
 
+test climate_for {
+  85, false => :flourishing
+  84, true  => :steady
+  70, false => :steady
+  69, true  => :sluggish
+  60, true  => :sluggish
+  59, true  => :famished
+  50, false => :sluggish
+  49, false => :frozen
+}
+
+expect Climate.all.map(climate => climate.stars) == [3, 2, 1, 0, 0]
+
 test "the figures cover just the days that are asked for" {
   var almanac = Almanac.new()
   expect almanac.last(7).stocked_percent() == 100

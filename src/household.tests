@@ -34,3 +34,8 @@ test "supplies and the season's favorite run out sooner" {
   expect used_by_baker(:wood, :summer) == 4 and used_by_baker(:wood, :winter) == 5
   expect used_by_baker(:eggs, :summer) == 7 and used_by_baker(:eggs, :spring) == 10
 }
+
+test "the uneasy hoard one coin, the nervous two and the frightened four" {
+  (nerves, left) = each((2, 6), (3, 5), (5, 5), (6, 4), (8, 4), (9, 2))
+  expect Household { person: :ada, nerves }.spendable(6) == left
+}

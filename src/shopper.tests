@@ -45,6 +45,25 @@ test "at equal prices, the nearer stall wins" {
   expect shopper.best_stall(:eggs, 1, rows, 0) is none
 }
 
+test "a coin is worth a walk of three pitches, and a tie goes by the alphabet" {
+  (near, far) = each((Person.cleo, Person.dov), (Person.dov, Person.cleo))
+  pitches = each(1..=4)
+  var layout = rows, stalls = egg_stalls(stall_asking(1), stall_asking(1))
+  layout.move(near, corner)
+  layout.move(far, Pitch { column: pitches, row: 0 })
+  stalls[Int(near)] = stall_asking(2)
+
+  var shopper = Shopper.new(layout.pitch_of(far))
+  shopper.look(layout, stalls, 0)
+  shopper.go_home(corner)
+  shopper.look(layout, stalls, 0)
+  expect shopper.best_stall(:eggs, 5, layout, 0) == match pitches {
+    1 | 2 => far
+    3 => Person.cleo  // NOTES.md has a question about this.
+    else => near
+  }
+}
+
 test "a stall that was sold out gets another chance the next day" {
   var empty = stall_asking(1), shopper = Shopper.new(corner)
   empty.sell_one()

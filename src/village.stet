@@ -114,11 +114,16 @@ pub fn Village.is_market_day(self, weekday: Weekday) -> Bool { @market_days[Int(
 
 // A market that has already opened runs to its end.
 pub fn Village.toggle_market_day(edit self, weekday: Weekday) {
+  claim identical(self, Village { ..old self, market_days: @market_days })
+
   @market_days[Int(weekday)] = not @is_market_day(weekday)
 }
 
 pub fn Village.move_stall(edit self, person: Person, to: Pitch) {
   proved require to != well
+
+  // It's free, and changes only where stalls and people stand.
+  claim identical(self, Village { ..old self, square: @square, shoppers: @shoppers })
 
   @square.move(person, to)
   if @phase is not :trading(_) { @send_everyone_home() }

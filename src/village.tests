@@ -100,10 +100,34 @@ test "good takings calm a seller" {
   expect village.household(:ada).mood() == :calm
 }
 
+test "a seller who had nothing to sell isn't worried by selling nothing" {
+  var village = village_in_rows()
+  while village.stall(:ada).stock > 0 { village.stalls[Int(Person.ada)].sell_one() }
+  village.open_market()
+  for _ in 0..2 { village.take_stock() }
+  expect village.moods([:ada, :bram]) == [:calm, :uneasy]
+}
+
+test "nerves ease as a new week begins, and no sooner" {
+  var village = Village { ..Village.new(1), market_days: [false; week_days] }
+  village.households[Int(Person.ada)].worry(3)
+  village.run_days(6)
+  expect village.household(:ada).mood() == :uneasy
+  village.run_days(1)
+  expect village.household(:ada).mood() == :calm
+}
+
+test "the first week has no storm or rumor" {
+  var village = Village.new(each(0..50))
+  village.run_days(6)
+  expect not village.news.any(item => item.event is :storm(_) | :rumor(_))
+}
+
 test "a storm leaves a stall leaking, and the crier says so" {
   var village = Village.new(1)
   village.storm(:jo)
   expect village.news.map(item => item.event) == [:storm(:jo), :stall_worn(:jo, :leaky)]
+  expect village.household(:jo).mood() == :uneasy
 }
 
 test "a sale is clinched if the buyer has nothing left outside their hoard" {
@@ -153,7 +177,14 @@ test "each market costs the fullest purse one coin, until the box is full" {
   village.collect_toll()
   expect village.coins(:jo) == 2 and village.toll() == 5
   village.run_days(28)
-  expect village.toll() == toll_box_room
+  expect village.toll() == 8
+}
+
+test "the toll is taken even if every coin is hoarded" {
+  var village = Village.new(1)
+  for edit home in village.households { home.worry(9) }
+  village.collect_toll()
+  expect village.toll() == 5
 }
 
 test "a festival pays the poorest, calms everyone and opens a long market the next day" {
@@ -174,6 +205,26 @@ test "a festival pays the poorest, calms everyone and opens a long market the ne
   expect village.phase == :trading(10) and village.household(:ada).mood() == :calm
   village.run_days(1)
   expect village.book_festival() fails :costs(4)
+}
+
+test "a festival takes as much time from work as a market, and no other is booked until it's over" {
+  var village = Village { ..Village.new(1), festival_day: 0 }, plain = Village.new(1)
+  plain.toggle_market_day(:monday)
+  village.advance()
+  plain.advance()
+  expect village.stalls == plain.stalls
+  expect village.book_festival() fails :already_booked
+}
+
+test "owners go with their stalls, unless they're out shopping" {
+  var village = village_in_rows()
+  (first, last) = (village.square.pitch_of(:ada), village.square.pitch_of(:jo))
+  village.move_stall(:ada, last)
+  expect village.shopper(:ada).at == last and village.shopper(:jo).at == first
+
+  village.open_market()
+  village.move_stall(:ada, first)
+  expect village.shopper(:ada).at == last and village.shopper(:jo).at == first
 }
 
 test "a repair pays the poorer woodcutter, and costs more once the stall is wrecked" {
@@ -260,6 +311,20 @@ test "whatever the player does, coins remember just what happened" (
       audit(before, village, order)
     }
   }
+}
+
+test "the almanac's sales are the ones that the coins remember" {
+  // With a market every day and no repairs, goods are scarce and prices climb.
+  var village = Village { ..Village.new(1), market_days: [true; week_days] }
+  for _ in 0..112 {
+    village.obey(:hold_festival)
+    village.run_days(1)
+  }
+
+  spent = village.coin_moves().filter(payment => payment.reason is :sale(_, _))
+  figures = village.almanac.last(112)
+  expect spent.any(payment => payment.amount > 3)
+  expect figures.sales == Set.of(spent).size and figures.coins_spent == spent.size
 }
 
 data Letdown { buyer: Person, seller: Person, miss: Miss }
