@@ -110,6 +110,32 @@ test takings {
   164, :saturday, :resting, :finn => "0 to sell at 2p. Sold 3, missed 0"
 }
 
+test "each sign has its own price today, and the sidebar has the prices as they were seen" {
+  var player = Player.new(seed: 4)
+  edit game = player.game
+  while game.village.day < 2 { game.step() }
+
+  var outdated = 0
+  for person in Person.all {
+    pitch = game.village.square.pitch_of(person)
+    expect words(scene.picture(game, pitch)).contains("{game.village.stall(person).price}p")
+
+    game.move_cursor(pitch.column - game.cursor.column, pitch.row - game.cursor.row)
+    for seller in Person.all.filter(other => other.good != person.good) {
+      seen = game.village.shopper(person).note(seller)
+      caption = seen.map(note => "{note.price}p") else "?"
+      expect words(sidebar.lines(game)).contains("{seller.title} {caption}")
+      if seen is some(note) and note.price != game.village.stall(seller).price { outdated += 1 }
+    }
+  }
+
+  expect outdated > 0
+}
+
+fn words(rows: [List<Run>]) -> Text {
+  rows.map(runs => runs.map(part => "{part.text}").join("")).join("\n")
+}
+
 test "Enter picks a stall up and swaps it with another, and time waits meanwhile" {
   var player = Player.new()
   before = copy player.game.village.square
@@ -170,8 +196,10 @@ test "r repairs the selected stall" {
   var player = Player.new()
   while player.game.village.stall(:ada).condition() == :sound { player.game.step() }
   player.game.turn_to(:market)
+  player.game.mark(player.game.village.ledger.purse(:toll_box)[0])
   expect player.press("r").contains("is paid to repair Ada's stall.")
   expect player.game.village.stall(:ada).condition() == :sound
+  expect player.screen().lines().any(line => line.contains("Box  → ") and line.contains("repairs"))
 }
 
 test "m goes through the coins in the selected purse" {
