@@ -117,9 +117,11 @@ fn Village.trade(edit self) {
   @rng.shuffle(edit order)
   proof permutation_distinct(order, Person.all, person => person)
   for at, buyer in order {
-    invariant @day == old @day and @square == old @square and keeps_toll_and_prices(old self, self)
+    // The claims hold for those who have had their turn.
     invariant every person: Person { walks_and_looks(old self, self, person) }
     invariant marks_only_visitors(old self, self)
+
+    // Nobody has two turns, so those who are still to come are as they were.
     invariant every person in order[at..] {
       every seller: Person {
         marks(self, seller, person) == marks(old self, seller, person)

@@ -104,9 +104,6 @@ pub fn Village.book_festival(edit self) {
   for at, person in hired {
     invariant every other: Person { gain(old self, self, other) == Int(hired[..at].has(other)) }
     invariant @toll() == (old self).toll() - at
-    invariant every id in 0..coin_count {
-      is_kept_or_paid_for_music((old @ledger).coins[id], @ledger.coins[id], @day)
-    }
 
     prove not hired[..at].has(person)
     @ledger.pay(@day, :toll_box, :villager(person), 1, :festival)

@@ -231,8 +231,6 @@ fn steward_keys(edit game: App) {
   claim identical(game.village, old game.village) or was_ordered()
 
   for i, digit in "1234567".char_list() {
-    invariant identical(game.village, old game.village) or was_ordered()
-
     if ui.is_pressed(:char(digit)) { game.toggle_market_day(Weekday.all[i]) }
   }
 
