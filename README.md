@@ -27,32 +27,68 @@ freezes within a year. To start, try a third market day, move the stalls close t
 let coins lie in the toll box.
 
 ## What's proved
+The numbers are those of the rules in NOTES.md.
+
+**Coins (1, 2)**
 - There are always 24 coins, and each has one holder.
 - A coin's history is an unbroken chain from its first holder to its present one. A payment moves
   exactly its amount from payer to payee, and is added to the histories of just those coins.
-- A sale moves one item one way, and the price on the sign the other. The buyer is at the stall, and
-  keeps at least as many coins as their mood makes them hoard.
-- As time passes, a price changes only when a market closes, by at most one coin, and by a rule that
-  reads only that seller's price, unsold stock and tally of missed sales.
-- A shopper's turn puts them in a seller's tally of missed sales just when it ends at that stall, and
-  they'd have paid but the shelf is bare, or they'd offer something for what's there but don't buy.
-  It adds nobody else to a tally, and takes nobody out.
-- A shopper takes notes only on the stall where they stand, and sets out to buy only from a stall
-  that they have a note of.
-- The passing of time never spends the toll. A festival or a repair takes exactly its cost from the
-  box, and changes nothing if it's refused.
-- No two stalls share a pitch, and none stands on the well.
-- Marking a coin, selecting a pitch or turning a page leaves the village as it was.
-- The counts of a coin's sales, and of those it clinched, agree with its history.
+- Coins move only in a sale, the toll, a festival or a repair, and each of those is recorded with
+  its real people, day, amount and purpose.
+- A sale counts as clinched just when the buyer had no coin to spare. The counts of a coin's sales,
+  and of those it clinched, agree with its history.
+
+**Sales (3)**
+- Every payer has the coins, and isn't paying themselves.
+- In a shopper's turn, one item goes one way and the price on the sign the other, or no goods or
+  coins move. The buyer is at the stall, the shelf has the item, and the cupboard has room for it.
+- Coins are spent in the order that they arrived, and a sale takes none that's hoarded.
+
+**Prices and missed sales (4, 8, 9, 10)**
+- A market opens on a market day or a festival, and closes after six turns, or a festival's ten.
+- A price changes only when a market closes, by at most 1p, and by a rule that reads only that
+  seller's price, unsold stock and tally of missed sales. It rises and falls as NOTES.md says.
+- A shopper's turn puts them in a seller's tally just when it ends at that stall, and they'd have
+  paid but the shelf is bare, or they'd offer something for what's there but don't buy. It adds
+  nobody else to a tally, and takes nobody out.
+- A tally starts empty at each market, and loses nobody until the next one opens. "Missed" counts
+  each shopper in it once.
+
+**What buyers know (5)**
+- Shoppers start with no notes, walk at most one pitch a turn, and note only the stall where they
+  stand.
+- Where a buyer goes depends only on the day, the layout, and their own place, notes, cupboard,
+  nerves and purse. It would be the same if every price and shelf were different.
+- They buy just when their notes make the stall where they stand the best that they know of.
+
+**The toll (6)**
+- Only a festival or a repair spends it, and only after `f` or `r` is pressed. One that's refused
+  leaves the village as it was.
+- A festival pays 1p each to four villagers, and nobody who's passed over was poorer than any of
+  them. A repair's whole cost goes to the poorer woodcutter. The toll comes from the fullest purse.
+
+**Looking (7)**
+- The village changes only on the market page, and there only by the clock, `.`, Enter, 1 to 7, `f`
+  or `r`. So marking a coin, selecting a pitch or turning a page leaves it as it was.
+- So does picking up a stall, and time stands still while it's carried.
+- No order changes a price, a tally or a note. No two stalls share a pitch, and none is on the well.
+
+### Where the proofs stop
+- They take a key or a tick as the terminal library reports it, and say nothing of what's drawn.
+- They take some amounts from the code: how many coins a mood hoards, what a buyer offers for a
+  spare, what a walk is worth, how much is a glut, what a repair costs and what the toll box holds.
+- Sales and misses are proved for one shopper's turn. That every shopper gets their turn, and that
+  goods don't move between those turns, is only tested.
 
 ## What's only tested
-- Each payment in a history matches a real sale, toll, festival or repair, with the right people and
-  goods, and the hoarded coins are the ones that stay put. Random games are audited at every step.
-- Over a whole market, "missed" counts each shopper once, starting afresh, and the closing prices
-  follow from those who were let down. Random games are audited for this too.
-- How shoppers weigh a price against a walk, how fast they walk, and which sales count as clinched.
-- Work, appetites, nerves and weather. Whole years played by simple policies check that a tended
-  market flourishes, that a neglected one freezes, and that it can be thawed.
-- The screens and keys.
+- The amounts above, and which of their wants a shopper sees to first.
+- Whole markets. Random games are audited at every step, to see that payments match the goods that
+  moved, and that counts and closing prices follow from the shoppers who were let down.
+- Work, appetites, nerves, weather and the almanac. Whole years played by simple policies check that
+  a tended market flourishes, that a neglected one freezes, and that it can be thawed.
+- The screens, and that each key does its job.
 
-That a payer has the coins, and isn't paying themselves, is checked at run time for every payment.
+## What's checked at run time
+In the ledger, the village, its stalls, households and shoppers, every index and range is proved.
+What's still checked there is that a count, such as the day, doesn't overflow, and that the village
+has people and woodcutters. The square, the almanac, the controls and the drawing keep other checks.
