@@ -7,12 +7,14 @@ import screen_io { ScreenIo }
 import terminal
 import extra/term_ui as ui
 import ./app { App }
-import ./ledger { Ledger }
+import ./ledger { Coin, Ledger }
 import ./stall { Stall }
 import ./view
 import ./village { Village }
 
 // Anywhere in the program, coins move only in these four ways.
+claim never uses Coin.hand_over except [Ledger.pay]
+
 claim never uses Ledger.pay except [
   Village.sell,
   Village.collect_toll,

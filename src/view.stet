@@ -41,7 +41,8 @@ pub fn show(edit game: App) {
   // Nor does anything else, unless the clock ticks, or a key asks for a step or gives an order.
   claim identical(game.village, old game.village) or ui.every returned true or was_ordered()
 
-  // Time stands still while a stall is being carried.
+  // Time stands still while a stall is being carried. The scene advances only a copy.
+  claim never uses Village.advance except [App.step, scene.draw]
   claim if old game.carried is not none { App.step never called }
 
   // The toll is spent only at the press of its key.
