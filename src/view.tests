@@ -192,6 +192,12 @@ test "a festival is announced, and an order that's refused says why for a while"
   expect player.press("...").contains("festival ··········")
 }
 
+test "an order that works isn't shown as refused" {
+  var player = Player.new()
+  expect player.press(up + right + "\r").contains("There's no stall here to move.")
+  expect player.press(left + "\r").contains("Choose a pitch for Dov's stall")
+}
+
 test "r repairs the selected stall" {
   var player = Player.new()
   while player.game.village.stall(:ada).condition() == :sound { player.game.step() }
