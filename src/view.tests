@@ -198,6 +198,19 @@ test "an order that works isn't shown as refused" {
   expect player.press(left + "\r").contains("Choose a pitch for Dov's stall")
 }
 
+test "what a key shows doesn't depend on how recently an order was refused" (choices: List<u8>) {
+  // Both games stay paused, so all that the patient player's waiting does is let a notice fade.
+  keys = [up, down, left, right, "\r", "\x1b", "f", "r", "m", "1", ".", "+", "c", "a", "?"]
+  var hasty = Player.new(), patient = Player.new()
+  expect hasty.press(" ") == patient.press(" ")
+  for choice in choices.first_items(20) {
+    key = keys[choice % keys.size]
+    expect hasty.press(key) == patient.press(key)
+    patient.session.advance(notice_time)
+    _ = patient.screen()
+  }
+}
+
 test "r repairs the selected stall" {
   var player = Player.new()
   while player.game.village.stall(:ada).condition() == :sound { player.game.step() }
