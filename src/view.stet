@@ -203,6 +203,12 @@ fn status_line(edit game: App) {
 
     // The timer is named after the notice, so that a new one gets its full time.
     if ui.after(game.notice, notice_time) { game.notice.clear() }
+
+    // It answers the last key, so the next one takes it down before doing its own job.
+    ui.intercept_keys(_ => {
+      game.notice.clear()
+      false
+    })
   } else if game.carried is some(owner) {
     ui.label(
       "Choose a pitch for {owner.title}'s stall, and press Enter. Esc leaves it be.",
