@@ -198,6 +198,17 @@ test "an order that works isn't shown as refused" {
   expect player.press(left + "\r").contains("Choose a pitch for Dov's stall")
 }
 
+test "a refusal that's repeated gets its full time again" {
+  var player = Player.new()
+  _ = player.press(" r")
+  player.wait(3900ms)
+  _ = player.press("r")
+  player.wait(3900ms)
+  expect player.screen().contains("That stall is sound.")
+  player.wait(100ms)
+  expect not player.screen().contains("That stall is sound.")
+}
+
 test "what a key shows doesn't depend on how recently an order was refused" (choices: List<u8>) {
   // Both games stay paused, so all that the patient player's waiting does is let a notice fade.
   keys = [up, down, left, right, "\r", "\x1b", "f", "r", "m", "1", ".", "+", "c", "a", "?"]
