@@ -214,11 +214,18 @@ test "what a key shows doesn't depend on how recently an order was refused" (cho
   keys = [up, down, left, right, "\r", "\x1b", "f", "r", "m", "1", ".", "+", "c", "a", "?"]
   var hasty = Player.new(), patient = Player.new()
   expect hasty.press(" ") == patient.press(" ")
-  for choice in choices.first_items(20) {
-    key = keys[choice % keys.size]
+
+  // About half of the keys are pressed twice.
+  presses = choices.flat_map(choice => List.filled(1 + choice % 2, keys[choice % keys.size]))
+  for key in presses.first_items(20) {
     expect hasty.press(key) == patient.press(key)
-    patient.session.advance(notice_time)
-    _ = patient.screen()
+
+    // That's still so just before its notice is due to fade.
+    hasty.session.advance(notice_time - tick)
+    patient.session.advance(notice_time - tick)
+    expect hasty.screen() == patient.screen()
+
+    patient.wait(tick)
   }
 }
 
