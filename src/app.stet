@@ -32,7 +32,9 @@ pub type App {
   // The coin that's selected on the page of coins.
   pub browsed: CoinId = 0,
   // Why the last order couldn't be carried out.
-  pub notice: Text = "",
+  pub readonly notice: Text = "",
+  // This tells a notice from an earlier one with the same words.
+  pub readonly notices_dismissed: Size = 0,
 }
   // Only time and the player's orders change the village. Marking and looking don't.
   claim every method except [
@@ -148,6 +150,11 @@ pub fn App.repair(edit self) {
   }
 
   @village.repair(owner) catch refusal { @explain(refusal) }
+}
+
+pub fn App.dismiss_notice(edit self) {
+  @notice.clear()
+  @notices_dismissed += 1
 }
 
 fn App.explain(edit self, refusal: Refusal) {

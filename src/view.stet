@@ -201,12 +201,12 @@ fn status_line(edit game: App) {
   if not game.notice.is_empty() {
     ui.label(game.notice, style: look.alarm)
 
-    // The timer is named after the notice, so that a new one gets its full time.
-    if ui.after(game.notice, notice_time) { game.notice.clear() }
+    // Each notice has a timer of its own, so that it gets its full time.
+    if ui.after("notice {game.notices_dismissed}", notice_time) { game.dismiss_notice() }
 
     // It answers the last key, so the next one takes it down before doing its own job.
     ui.intercept_keys(_ => {
-      game.notice.clear()
+      game.dismiss_notice()
       false
     })
   } else if game.carried is some(owner) {
