@@ -51,6 +51,8 @@
 - Moving a stall is free, even during a market. A change of market days leaves an open market alone.
 - Cupboards that are 85% stocked earn three stars, 70% two and 50% one. Below 60%, a village whose
   coins are moving briskly is "famished", and earns none.
+- The almanac gives a season's verdict, and how often a coin was spent per week, once a week of it
+  has passed.
 - An order that's refused says why for four seconds, or until the next key.
 - Time stands still while a stall is being carried, on any page but the market, and while the window
   is too small.

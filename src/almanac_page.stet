@@ -73,6 +73,14 @@ fn busiest_coin(town: Village) -> Text {
 fn report(first_day: Size, figures: Figures) -> List<Run> {
   climate = figures.climate()
   stars = "★".repeat(climate.stars) + "☆".repeat(most_stars - climate.stars)
+
+  // Markets come round by the week, so fewer days than that can't tell how fast the coins move.
+  (verdict, speed) = if figures.days >= week_days {
+    (climate.name, "coins ×{figures.coin_speed().to_fixed(1)}")
+  } else {
+    ("", "")
+  }
+
   [
     run("{calendar.season(first_day).title}, year {calendar.year(first_day)}".pad_end(17)),
     if figures.days == season_days {
@@ -80,8 +88,9 @@ fn report(first_day: Size, figures: Figures) -> List<Run> {
     } else {
       run("so far ", look.faint)
     },
-    run(climate.name.pad_end(13), look.climate_style(climate)),
+    run(verdict.pad_end(13), look.climate_style(climate)),
     run("{figures.stocked_percent()}% stocked".pad_end(14)),
-    run("coins ×{figures.coin_speed().to_fixed(1)}  {figures.sales.with_noun("sale", "sales")}"),
+    run(speed.pad_end(12)),
+    run(figures.sales.with_noun("sale", "sales")),
   ]
 }
