@@ -52,7 +52,7 @@
 - Cupboards that are 85% stocked earn three stars, 70% two and 50% one. Below 60%, a village whose
   coins are moving briskly is "famished", and earns none.
 - The almanac gives a season's verdict, and how often a coin was spent per week, once a week of it
-  has passed.
+  has passed. On its chart, a bar is full at ×5, and only the caption shows more.
 - An order that's refused says why for four seconds, or until the next key.
 - Time stands still while a stall is being carried, on any page but the market, and while the window
   is too small.

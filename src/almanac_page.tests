@@ -60,3 +60,35 @@ test "a season's report agrees with the coins' histories, however little of it h
   if days >= 7 { expect verdict is not none }
   if verdict is some(climate) { expect (climate == :famished) == is_famished }
 }
+
+// A bar as it's drawn: the number below it, and its height in eighths of a row.
+data Drawn { figure: F64, eighths: Int }
+
+// Reads the bars of the chart that begins at this column.
+fn bars_at(screen: Str, left: Size) -> List<Drawn> {
+  blocks = " ▁▂▃▄▅▆▇█".char_list()
+  rows = screen.lines()[1..=chart_height + 1].map(line => line.char_list())
+  var bars = List<Drawn>()
+  for x in left..left + 36 by bar_width {
+    caption = rows[chart_height][x..x + bar_width].map(c => "{c}").join("")
+    figure = caption.trim().trim_suffix("%").to_float() else break
+    eighths = rows[..chart_height].sum(row => blocks.find(row[x]) else panic("that isn't a bar"))
+    bars.push(Drawn { figure, eighths })
+  }
+
+  bars
+}
+
+test "the charts show the last nine whole weeks, and five spendings a coin fill a bar" {
+  town = tended(6, Weekday.all[..5], 73)
+  weeks = town.almanac.periods(week_days)[1..10]
+  (stocked, speeds) = (bars_at(page(town), 1), bars_at(page(town), 41))
+  expect stocked.size == 9 and speeds.size == 9 and speeds.any(bar => bar.figure > 5.0)
+  for i, week in weeks {
+    speed = F64(week.coins_spent) / 24.0
+    expect stocked[i].figure == F64(week.stocked_percent())
+    expect F64(stocked[i].eighths) == (0.64 * stocked[i].figure).round()
+    expect speeds[i].figure.to_fixed(1) == speed.to_fixed(1)
+    expect F64(speeds[i].eighths) == (64.0 * min(speed, 5.0) / 5.0).round()
+  }
+}
