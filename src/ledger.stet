@@ -137,6 +137,8 @@ pub fn Ledger.pay(
     })
   }
 
+  claim keeps_histories(old self, self)
+
   purse = @purse(from)
   @payment_count += 1
   payment = Payment { number: @payment_count, day, from, to, amount, reason }
@@ -150,4 +152,14 @@ pub spec fn is_kept_or_paid(before: Coin, after: Coin, payment: Payment) -> Bool
     } else {
       after.holder == payment.to and after.history.value == before.history.value + [payment]
     }
+}
+
+// Each coin began with the same holder, and its history has only been added to.
+pub spec fn keeps_histories(before: Ledger, after: Ledger) -> Bool {
+  every id in 0..coin_count {
+    (was, now) = (before.coins[id], after.coins[id])
+    now.first_holder == was.first_holder
+      and was.history.size <= now.history.size
+      and every i in 0..was.history.size { now.history[i] == was.history[i] }
+  }
 }

@@ -110,6 +110,7 @@ spec fn keeps_toll_and_prices(before: Village, after: Village) -> Bool {
 // The order changes with each turn, so that nobody always gets the last loaf.
 fn Village.trade(edit self) {
   claim keeps_toll_and_prices(old self, self)
+  claim ledger.keeps_histories(old @ledger, @ledger)
   claim every buyer: Person { walks_and_looks(old self, self, buyer) }
   claim marks_only_visitors(old self, self)
 
@@ -136,6 +137,7 @@ fn Village.trade(edit self) {
 
 fn Village.take_turn(edit self, buyer: Person) {
   claim keeps_toll_and_prices(old self, self)
+  claim ledger.keeps_histories(old @ledger, @ledger)
 
   // A seller notices a shopper who stands at their stall and is let down, whatever came before.
   // Nobody else is marked as missed, and no mark is lost.
@@ -198,6 +200,7 @@ fn Village.visit(edit self, buyer: Person, seller: Person) {
   proved require buyer != seller and @shopper(buyer).at == @square.pitch_of(seller)
 
   claim keeps_toll_and_prices(old self, self)
+  claim ledger.keeps_histories(old @ledger, @ledger)
   claim if @shopper(buyer)
         .best_stall(seller.good, (old self).offer(buyer, seller.good), @square, @day)
       == seller {
@@ -258,6 +261,7 @@ fn Village.sell(edit self, buyer: Person, seller: Person) {
   claim @coins(seller) == (old self).coins(seller) + (old self).stall(seller).price
   claim is_sale(old self, self, buyer, seller)
   claim keeps_toll_and_prices(old self, self)
+  claim ledger.keeps_histories(old @ledger, @ledger)
 
   // The coins that are paid weren't hoarded, and they remember this sale as it happened.
   spec asked = (old self).stall(seller).price

@@ -40,6 +40,8 @@ pub type Village {
 }
   // Only a festival or a repair spends the toll.
   claim every pub method except [book_festival, repair] { @toll() >= (old self).toll() }
+  // No coin ever forgets a payment, or where it began.
+  claim every pub method { ledger.keeps_histories(old @ledger, @ledger) }
   // The player's orders change no price, no tally and nobody's notes.
   claim every pub method except [advance] {
     every person: Person {
@@ -137,6 +139,19 @@ pub fn Village.turns_today(self) -> Size {
 pub fn Village.advance(edit self) {
   // Left to itself, the village never spends the toll, and adds at most one coin to it.
   claim (old self).toll() <= @toll() <= (old self).toll() + 1
+
+  // Outside a market's turns, the only payment is the toll. The fullest purse pays it at every
+  // closing, unless the box holds eight coins.
+  claim if old @phase is :trading(_) and @phase == :resting and (old self).toll() < 8 {
+    any payer: Person {
+      is_one_payment(old self, self, :villager(payer), :toll_box, 1, :toll)
+        and every other: Person { (old self).coins(other) <= (old self).coins(payer) }
+    }
+  } else if old @phase is :trading(_) and @phase is :trading(_) {
+    @toll() == (old self).toll()
+  } else {
+    identical(@ledger, old @ledger)
+  }
 
   // A price changes only as a market closes, and then by that seller's own stock and tally.
   claim every person: Person {
