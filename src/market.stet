@@ -107,12 +107,36 @@ spec fn keeps_toll_and_prices(before: Village, after: Village) -> Bool {
     and every person: Person { after.stall(person).price == before.stall(person).price }
 }
 
+// Whatever has left a shelf is counted as sold there, and is now in somebody's cupboard.
+spec fn accounts_for_goods(before: Village, after: Village) -> Bool {
+  every seller: Person {
+    (was, now) = (before.stall(seller), after.stall(seller))
+    was.stock - now.stock == now.tally.sold - was.tally.sold
+  } and every good: Good { items(after, good) == items(before, good) }
+}
+
+spec fn items(town: Village, good: Good) -> Int {
+  Person.all.sum(
+    person => town.household(person).kept(good)
+      + if person.good == good { town.stall(person).stock } else { 0 }
+  )
+}
+
+proof fn turn_accounts_for_goods(start: Village, before: Village, after: Village, buyer: Person) {
+  require accounts_for_goods(start, before)
+  require is_no_sale(before, after) or any seller: Person { is_sale(before, after, buyer, seller) }
+
+  claim accounts_for_goods(start, after)
+}
+
 // The order changes with each turn, so that nobody always gets the last loaf.
 fn Village.trade(edit self) {
   claim keeps_toll_and_prices(old self, self)
   claim ledger.keeps_histories(old @ledger, @ledger)
   claim every buyer: Person { walks_and_looks(old self, self, buyer) }
   claim marks_only_visitors(old self, self)
+  claim every buyer: Person { Village.take_turn(_, buyer) called }
+  claim accounts_for_goods(old self, self)
 
   var order = copy Person.all[..]
   @rng.shuffle(edit order)
@@ -121,6 +145,8 @@ fn Village.trade(edit self) {
     // The claims hold for those who have had their turn.
     invariant every person: Person { walks_and_looks(old self, self, person) }
     invariant marks_only_visitors(old self, self)
+    invariant accounts_for_goods(old self, self)
+    invariant every person in order[..at] { Village.take_turn(_, person) called }
 
     // Nobody has two turns, so those who are still to come are as they were.
     invariant every person in order[at..] {
@@ -131,7 +157,14 @@ fn Village.trade(edit self) {
 
     invariant every person in order[at..] { @shopper(person) == (old self).shopper(person) }
 
+    spec before = self
     @take_turn(buyer)
+    prove every other: Person {
+      other == buyer
+        or every seller: Person { marks(self, seller, other) == marks(before, seller, other) }
+    }
+
+    proof turn_accounts_for_goods(old self, before, self, buyer)
   }
 }
 
@@ -225,11 +258,12 @@ fn Village.visit(edit self, buyer: Person, seller: Person) {
 }
 
 // One item has gone from the shelf to the cupboard, the price on the sign has gone the other way,
-// and no other goods or coins have moved.
+// and the seller has counted it. No other goods or coins have moved.
 spec fn is_sale(before: Village, after: Village, buyer: Person, seller: Person) -> Bool {
   price = before.stall(seller).price
   every person: Person {
     after.stall(person).stock == before.stall(person).stock - Int(person == seller)
+      and after.stall(person).tally.sold == before.stall(person).tally.sold + Int(person == seller)
       and gain(before, after, person)
         == (if person == seller { price } else if person == buyer { -price } else { 0 })
       and every good: Good {
@@ -242,7 +276,10 @@ spec fn is_sale(before: Village, after: Village, buyer: Person, seller: Person) 
 spec fn is_no_sale(before: Village, after: Village) -> Bool {
   identical(after.ledger, before.ledger)
     and after.households == before.households
-    and every person: Person { after.stall(person).stock == before.stall(person).stock }
+    and every person: Person {
+      after.stall(person).stock == before.stall(person).stock
+        and after.stall(person).tally.sold == before.stall(person).tally.sold
+    }
 }
 
 fn Village.sell(edit self, buyer: Person, seller: Person) {

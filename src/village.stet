@@ -185,6 +185,11 @@ pub fn Village.advance(edit self) {
     }
   }
 
+  // A turn of a market makes no goods, and loses none.
+  claim if old @phase is :trading(_) and @phase is :trading(_) {
+    accounts_for_goods(old self, self)
+  }
+
   // Shoppers learn nothing except in a turn of a market.
   claim every buyer: Person {
     if old @phase is :trading(_) and @phase is :trading(_) {
