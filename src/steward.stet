@@ -72,6 +72,8 @@ pub fn Village.book_festival(edit self) {
     @toll() == (old self).toll() - festival_cost and @is_festival_booked()
   }
 
+  claim if succeeds { @festival_day is some(day) and day == @day + 1 }
+
   // Four villagers get a coin each, and nobody who's passed over was poorer than one of them.
   claim if succeeds {
     Person.all.sum(person => @coins(person))

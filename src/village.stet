@@ -42,11 +42,13 @@ pub type Village {
   claim every pub method except [book_festival, repair] { @toll() >= (old self).toll() }
   // No coin ever forgets a payment, or where it began.
   claim every pub method { ledger.keeps_histories(old @ledger, @ledger) }
-  // The player's orders change no price, no tally and nobody's notes.
+  // The player's orders change no price, stock or tally, and nobody's household or notes.
   claim every pub method except [advance] {
     every person: Person {
       @stall(person).price == (old self).stall(person).price
+        and @stall(person).stock == (old self).stall(person).stock
         and @stall(person).tally == (old self).stall(person).tally
+        and @household(person) == (old self).household(person)
         and @shopper(person).notes == (old self).shopper(person).notes
     }
   }
@@ -117,6 +119,9 @@ pub fn Village.is_market_day(self, weekday: Weekday) -> Bool { @market_days[Int(
 // A market that has already opened runs to its end.
 pub fn Village.toggle_market_day(edit self, weekday: Weekday) {
   claim identical(self, Village { ..old self, market_days: @market_days })
+  claim every other: Weekday {
+    (@is_market_day(other) != (old self).is_market_day(other)) == (other == weekday)
+  }
 
   @market_days[Int(weekday)] = not @is_market_day(weekday)
 }
@@ -126,6 +131,13 @@ pub fn Village.move_stall(edit self, person: Person, to: Pitch) {
 
   // It's free, and changes only where stalls and people stand.
   claim identical(self, Village { ..old self, square: @square, shoppers: @shoppers })
+
+  // The stall goes to that pitch, any that was there takes its place, and the rest stay put.
+  claim every owner: Person {
+    was = (old @square).pitch_of(owner)
+    @square.pitch_of(owner)
+      == if owner == person { to } else if was == to { (old @square).pitch_of(person) } else { was }
+  }
 
   @square.move(person, to)
   if @phase is not :trading(_) { @send_everyone_home() }
