@@ -56,12 +56,17 @@ pub fn App.new(seed: Int) -> App {
 pub fn App.is_running(self) -> Bool { @page == :market and not @is_paused and @carried is none }
 
 pub fn App.tick(edit self) {
+  claim identical(@village, old @village) or identical(@village, (old @village).advanced())
+
   @beats += @pace.beats_per_tick
   if @beats >= beats_per_turn { @step() }
 }
 
 // Each season ends with a look at the almanac.
 pub fn App.step(edit self) {
+  // What happens next depends on the village alone, and not on what's marked or selected.
+  claim identical(@village, (old @village).advanced())
+
   ends_season =
     @village.phase == :resting and calendar.day_of_season(@village.day) == calendar.season_days
   @beats = 0

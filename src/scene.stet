@@ -182,8 +182,7 @@ fn route(frame: Frame, from: Pitch, to: Pitch, place: Int) -> List<(Int, Int)> {
 // Shoppers are drawn on their way to where the next turn will find them, so that they arrive just
 // as their coins change hands.
 fn draw_shoppers(edit frame: Frame, game: App) {
-  var next = copy game.village
-  next.advance()
+  next = game.village.advanced()
   for person in Person.all {
     (from, to) = (game.village.shopper(person).at, next.shopper(person).at)
     cells = route(frame, from, to, Int(person))

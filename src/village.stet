@@ -229,6 +229,13 @@ pub fn Village.advance(edit self) {
   }
 }
 
+// The village as it will be after one more step.
+pub fn Village.advanced(self) -> Village {
+  var next = copy self
+  next.advance()
+  next
+}
+
 fn Village.work(edit self) {
   if @is_festival() { @celebrate() }
   has_market = @is_festival() or @is_market_day(calendar.weekday(@day))
