@@ -197,9 +197,10 @@ pub fn Village.advance(edit self) {
     }
   }
 
-  // A turn of a market makes no goods, and loses none.
+  // In a turn of a market, every shopper has their turn, and no goods are made or lost.
   claim if old @phase is :trading(_) and @phase is :trading(_) {
     accounts_for_goods(old self, self)
+      and every buyer: Person { Village.take_turn(_, buyer) called }
   }
 
   // Shoppers learn nothing except in a turn of a market.
