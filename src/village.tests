@@ -207,6 +207,14 @@ test "a festival pays the poorest, calms everyone and opens a long market the ne
   expect village.book_festival() fails :costs(4)
 }
 
+test "a festival leaves nobody nervous, though the most worried stay uneasy" {
+  nerves = each(0..=9)
+  var village = Village { ..Village.new(1), festival_day: 0 }
+  for edit home in village.households { home.worry(nerves) }
+  village.advance()
+  expect village.moods(Person.all).all(mood => mood == if nerves < 8 { :calm } else { :uneasy })
+}
+
 test "a festival takes as much time from work as a market, and no other is booked until it's over" {
   var village = Village { ..Village.new(1), festival_day: 0 }, plain = Village.new(1)
   plain.toggle_market_day(:monday)
