@@ -1,10 +1,13 @@
 # Notes
 
 ## Open questions
-- Who should win when a stall is 1p cheaper and exactly three pitches farther? Shoppers "will walk
-  three pitches to save a coin", but the two deals then tie, and the seller who's first in the
-  alphabet gets the sale, even if they're the dearer. I left that, since favoring the cheaper stall
-  changes how seeds play out: in a trial, seed 4 of the thawing test fell from two stars or more to one.
+- Should the alphabet settle a tie between two stalls? They tie at the same price and distance, and
+  when one is 1p cheaper and exactly three pitches farther. Over a year in 1,000 villages, the first
+  seller of each good by name sells 3% to 9% more than the other. Favoring the cheaper stall hardly
+  changes that (2% to 8%), so to be fair, ties would have to go by lot or take turns. It's left alone
+  because you asked that how shoppers choose stay as it is. Either change alters how seeds play out.
+- Should q ask first in a window that's too small? There one press quits, as that screen says, and
+  the game isn't saved. Everywhere else it takes two.
 
 ## What must always hold
 1. Every coin has exactly one holder, and no coin is ever made or lost.
@@ -26,8 +29,8 @@
   brewers bread. Lacking that supply halves their work, and so does a market day.
 - Everyone uses the four goods that they don't make, and one good goes faster in each season.
 - A market has six turns. In each, a shopper walks one pitch and may buy one item where they stand.
-- Shoppers know who sells what, and where. They learn prices and stock only by visiting, and will
-  walk three pitches to save a coin.
+- Shoppers know who sells what, and where. They learn prices and stock only by visiting, and count
+  a walk of three pitches as one coin. Of two equal deals, they take the seller who's first by name.
 - A buyer offers all the coins outside their hoard for a good that has run out, and less for spares.
   A cupboard holds three of each good.
 - A sale can be missed in any turn that a shopper who'd offer something for the good ends at its
@@ -45,7 +48,7 @@
 - The trade that a coin made possible is the sales that it paid in, and among those, the ones that it
   clinched, where the buyer had no coin to spare.
 - A festival pays the four poorest villagers 1p each at once. The next day is a market of ten turns,
-  whatever the market days are.
+  whatever the market days are. It starts with everyone calm, or at worst uneasy.
 - A shelf keeps seven items, a leaky one four and a wrecked one just one. A repair costs 1p, or 2p
   for a wreck, and the poorer woodcutter is paid for it.
 - Moving a stall is free, even during a market. A change of market days leaves an open market alone.

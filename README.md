@@ -33,6 +33,7 @@ The numbers are those of the rules in NOTES.md.
 - There are always 24 coins, and each has one holder.
 - A coin's history is an unbroken chain from its first holder to its present one. A payment moves
   exactly its amount from payer to payee, and is added to the histories of just those coins.
+  Nothing is ever taken out of a history, or changed in it.
 - Coins move only in a sale, the toll, a festival or a repair, and each of those is recorded with
   its real people, day, amount and purpose.
 - A sale counts as clinched just when the buyer had no coin to spare. The counts of a coin's sales,
@@ -43,6 +44,8 @@ The numbers are those of the rules in NOTES.md.
 - In a shopper's turn, one item goes one way and the price on the sign the other, or no goods or
   coins move. The buyer is at the stall, the shelf has the item, and the cupboard has room for it.
 - Coins are spent in the order that they arrived, and a sale takes none that's hoarded.
+- Every shopper has their turn in each turn of a market, which makes no goods and loses none. "Sold"
+  counts what left the shelf in those turns.
 
 **Prices and missed sales (4, 8, 9, 10)**
 - A market opens on a market day or a festival, and closes after six turns, or a festival's ten.
@@ -65,20 +68,28 @@ The numbers are those of the rules in NOTES.md.
 - Only a festival or a repair spends it, and only after `f` or `r` is pressed. One that's refused
   leaves the village as it was.
 - A festival pays 1p each to four villagers, and nobody who's passed over was poorer than any of
-  them. A repair's whole cost goes to the poorer woodcutter. The toll comes from the fullest purse.
+  them. A repair's whole cost goes to the poorer woodcutter.
+- The fullest purse pays 1p of toll whenever a market closes with fewer than eight coins in the box,
+  and none is taken at any other time.
 
 **Looking (7)**
 - The village changes only on the market page, and there only by the clock, `.`, Enter, 1 to 7, `f`
   or `r`. So marking a coin, selecting a pitch or turning a page leaves it as it was.
 - So does picking up a stall, and time stands still while it's carried.
-- No order changes a price, a tally or a note. No two stalls share a pitch, and none is on the well.
+- What a step does depends on the village alone, and not on what's marked or selected.
+
+**Orders**
+- No order changes a price, a stock, a tally, a cupboard, anyone's nerves or a note.
+- A stall goes to the pitch that's chosen, and swaps with any that's there. No two stalls share a
+  pitch, and none is on the well.
+- Turning a market day on or off leaves the others alone, and a festival is booked for the next day.
 
 ### Where the proofs stop
 - They take a key or a tick as the terminal library reports it, and say nothing of what's drawn.
 - They take some amounts from the code: how many coins a mood hoards, what a buyer offers for a
-  spare, what a walk is worth, how much is a glut, what a repair costs and what the toll box holds.
-- Sales and misses are proved for one shopper's turn. That every shopper gets their turn, and that
-  goods don't move between those turns, is only tested.
+  spare, what a walk is worth, how much is a glut, and what a repair costs.
+- Sales and misses are proved for one shopper's turn. That nobody has two of those in one turn of a
+  market, and that nothing else changes hands or is tallied between them, is only tested.
 
 ## What's only tested
 - The amounts above, and which of their wants a shopper sees to first.
