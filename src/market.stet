@@ -102,6 +102,12 @@ spec fn marks_only_visitors(before: Village, after: Village) -> Bool {
   }
 }
 
+// The shopper hasn't moved, taken a note or been marked as missed.
+spec fn is_as_before(before: Village, after: Village, buyer: Person) -> Bool {
+  after.shopper(buyer) == before.shopper(buyer)
+    and every seller: Person { marks(after, seller, buyer) == marks(before, seller, buyer) }
+}
+
 spec fn keeps_toll_and_prices(before: Village, after: Village) -> Bool {
   after.toll() == before.toll()
     and every person: Person { after.stall(person).price == before.stall(person).price }
@@ -149,21 +155,14 @@ fn Village.trade(edit self) {
     invariant every person in order[..at] { Village.take_turn(_, person) called }
 
     // Nobody has two turns, so those who are still to come are as they were.
-    invariant every person in order[at..] {
-      every seller: Person {
-        marks(self, seller, person) == marks(old self, seller, person)
-      }
+    invariant every person: Person {
+      order[..at].has(person) or is_as_before(old self, self, person)
     }
 
-    invariant every person in order[at..] { @shopper(person) == (old self).shopper(person) }
-
+    prove not order[..at].has(buyer)
     spec before = self
     @take_turn(buyer)
-    prove every other: Person {
-      other == buyer
-        or every seller: Person { marks(self, seller, other) == marks(before, seller, other) }
-    }
-
+    prove every other: Person { other == buyer or is_as_before(before, self, other) }
     proof turn_accounts_for_goods(old self, before, self, buyer)
   }
 }
