@@ -79,7 +79,7 @@ The numbers are those of the rules in NOTES.md.
 - What a step does depends on the village alone, and not on what's marked or selected.
 
 **Orders**
-- No order changes a price, a stock, a tally, a cupboard, anyone's nerves or a note.
+- At the moment it's given, no order changes a price, a stock, a tally, a cupboard, a mood or a note.
 - A stall goes to the pitch that's chosen, and swaps with any that's there. No two stalls share a
   pitch, and none is on the well.
 - Turning a market day on or off leaves the others alone, and a festival is booked for the next day.
