@@ -19,8 +19,17 @@ test "q quits, and the terminal is put back" {
   expect Stdout.out.contains("Follow One Coin") and Stdout.out.contains("use --seed")
 }
 
+test "in a small window, it ends only at the second q in a row" {
+  run_as_written()
+  (Terminal.columns, Terminal.rows) = (60, 20)
+  for i, key in ["q", "\x1b", "q", "q"] { Stdin.after(1s * (i + 1), key) }
+  start = Clock.monotonic()
+  expect main() == 0 and Clock.monotonic() - start >= 4s
+}
+
 test "Ctrl-C isn't a success" {
   run_as_written()
+  Terminal.columns = each(80, 60)
   Stdin.after(1s, "\x03")
   expect main() == 130
 }

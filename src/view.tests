@@ -59,8 +59,6 @@ test "the village waits while the window is too small" {
   player.session.resize((79, 24))
   player.wait(5s)
   expect player.screen().contains("needs a window of 80 by 24") and player.game.village.day == 0
-  _ = player.press("q")
-  expect player.session.has_quit()
 }
 
 test "the arrows choose what the sidebar describes" {
@@ -308,6 +306,34 @@ test "q asks before it quits" {
   expect player.press("\x1b").contains("toll box") and not player.session.has_quit()
   _ = player.press("qq")
   expect player.session.has_quit()
+}
+
+const question = "Leave the village? It isn't saved."
+
+test "q asks in a small window too, and the village goes on waiting" {
+  var player = Player.new()
+  player.session.resize((60, 20))
+  screen = player.press("q")
+  expect not player.session.has_quit()
+  expect screen.contains(question) and screen.contains("q leave  esc stay")
+  player.wait(5s)
+  expect player.press(each("\x1b", "\r")).contains("needs a window of 80 by 24")
+  expect player.press("q").contains(question) and not player.session.has_quit()
+  _ = player.press("q")
+  expect player.session.has_quit() and player.game.village.day == 0
+}
+
+test "resizing neither answers the question nor hides it" {
+  var player = Player.new()
+  market = player.screen()
+  _ = player.press("q")
+  for size in [(60, 20), (80, 24)] {
+    player.session.resize(size)
+    player.wait(5s)
+    expect player.screen().contains(question)
+  }
+
+  expect player.press("\x1b") == market and not player.session.has_quit()
 }
 
 test "any keys, in a window of any size, leave a screen that can be drawn" (
