@@ -57,6 +57,11 @@ pub fn show(edit game: App) {
   // The coins of a game are never swapped for new ones.
   claim never uses Ledger.new
 
+  // The game ends only at a q, and only if it was already asking whether to leave.
+  claim before ui.quit() {
+    old game.page == :leaving and last ui.is_pressed(key, _, _) returned true and key == :char('q')
+  }
+
   ui.with_size((columns, rows) => {
     if columns < least_columns or rows < least_rows {
       ui.text(

@@ -336,6 +336,43 @@ test "resizing neither answers the question nor hides it" {
   expect player.press("\x1b") == market and not player.session.has_quit()
 }
 
+type Gesture = press_q | press_other(u8) | resize(u8)
+
+test "on any page and at any size, only a q that answers the question quits" (
+  gestures: List<Gesture>,
+) {
+  sizes = [(60, 20), (80, 24), (79, 24), (80, 23), (200, 60), (20, 3), (12, 8)]
+  keys = ["\x1b", "\r", "c", "a", "?", "f", "r", "m", "1", ".", " ", "+", up]
+  var player = Player.new(), is_small = false, is_asked = false
+  var screen = player.press(each("", "\r", "c", "a", "?"))
+  for gesture in gestures.first_items(30) {
+    match gesture {
+      :press_q => {
+        screen = player.press("q")
+        expect player.session.has_quit() == is_asked
+        if is_asked { return }
+        is_asked = true
+      }
+      :press_other(choice) => {
+        key = keys[choice % keys.size]
+        screen = player.press(key)
+        if key is "\x1b" | "\r" or (not is_small and key is "c" | "a" | "?") { is_asked = false }
+      }
+      :resize(choice) => {
+        (columns, rows) = sizes[choice % sizes.size]
+        player.session.resize((columns, rows))
+        screen = player.screen()
+        is_small = columns < 80 or rows < 24
+      }
+    }
+
+    // A narrow window may break the lines.
+    shown = screen.words().list().join(" ")
+    expect not player.session.has_quit()
+    expect shown.contains(question) == is_asked and shown.contains("q leave esc stay") == is_asked
+  }
+}
+
 test "any keys, in a window of any size, leave a screen that can be drawn" (
   choices: List<u8>,
   columns: u8,
