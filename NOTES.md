@@ -6,8 +6,6 @@
   seller of each good by name sells 3% to 9% more than the other. Favoring the cheaper stall hardly
   changes that (2% to 8%), so to be fair, ties would have to go by lot or take turns. It's left alone
   because you asked that how shoppers choose stay as it is. Either change alters how seeds play out.
-- Should q ask first in a window that's too small? There one press quits, as that screen says, and
-  the game isn't saved. Everywhere else it takes two.
 
 ## What must always hold
 1. Every coin has exactly one holder, and no coin is ever made or lost.
@@ -22,6 +20,7 @@
    to 9p.
 9. A seller who closes with goods left that anyone found too dear asks 1p less, down to 1p.
 10. "Missed" is the number of different shoppers whose sale that stall missed at the latest market.
+11. No single press of q ends a game that hasn't just asked, on any page and at any size.
 
 ## Other rules that a player would notice
 - Play is endless, and each season ends with a report.
@@ -59,3 +58,6 @@
 - An order that's refused says why for four seconds, or until the next key.
 - Time stands still while a stall is being carried, on any page but the market, and while the window
   is too small.
+- q asks whether to leave, and resizing neither answers the question nor hides it. A second q leaves,
+  and Esc or Enter goes back to the market. Ctrl-C doesn't ask. In a window that's too small, the
+  game's other keys do nothing.

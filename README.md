@@ -84,6 +84,10 @@ The numbers are those of the rules in NOTES.md.
   pitch, and none is on the well.
 - Turning a market day on or off leaves the others alone, and a festival is booked for the next day.
 
+**Leaving (11)**
+- At any size, q ends the game only if it was already on the page that asks whether to leave. That
+  the question can be seen there, and that a second q does leave, are only tested.
+
 ### Where the proofs stop
 - They take a key or a tick as the terminal library reports it, and say nothing of what's drawn.
 - They take some amounts from the code: how many coins a mood hoards, what a buyer offers for a

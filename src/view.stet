@@ -63,13 +63,7 @@ pub fn show(edit game: App) {
   }
 
   ui.with_size((columns, rows) => {
-    if columns < least_columns or rows < least_rows {
-      ui.text(
-        "The village needs a window of {least_columns} by {least_rows}. It will wait, or q quits."
-      )
-      if ui.is_pressed(:char('q')) { ui.quit() }
-      return
-    }
+    if columns < least_columns or rows < least_rows { return small_window(edit game) }
 
     header(game)
     match game.page {
@@ -98,12 +92,29 @@ pub fn show(edit game: App) {
   })
 }
 
-// A game isn't saved, and q is next to the keys for market days.
+// All that a player can do here is leave.
+fn small_window(edit game: App) {
+  if game.page == :leaving {
+    leaving_page()
+    back_keys(edit game)
+    return
+  }
+
+  ui.text(
+    "The village needs a window of {least_columns} by {least_rows}. It will wait, or q quits."
+  )
+  if ui.is_pressed(:char('q')) {
+    game.dismiss_notice()  // The status line isn't there to do it.
+    game.turn_to(:leaving)
+  }
+}
+
+// A game isn't saved, and q is next to the keys for market days. The lines wrap in a small window.
 fn leaving_page() {
   ui.spacer()
-  ui.label("Leave the village? It isn't saved.", align: :center)
+  ui.text("Leave the village? It isn't saved.", align: :center)
   ui.spacer()
-  key_line([("q", "leave"), ("esc", "stay")])
+  key_line([("q", "leave"), ("esc", "stay")], wraps: true)
   if ui.is_pressed(:char('q')) { ui.quit() }
 }
 
@@ -258,6 +269,10 @@ fn page_keys(edit game: App) {
     }
   }
 
+  back_keys(edit game)
+}
+
+fn back_keys(edit game: App) {
   if game.page != :market and (ui.is_pressed(:escape) or ui.is_pressed(:enter)) {
     game.turn_to(:market)
   }
@@ -271,7 +286,7 @@ fn clock_keys(edit game: App) {
   if ui.is_pressed(:char('-')) { game.change_pace(-1) }
 }
 
-fn key_line(keys: [(Str, Str)]) {
+fn key_line(keys: [(Str, Str)], wraps: Bool = false) {
   runs = keys.flat_map(((key, use)) => [run(key, look.strong), run(" {use}  ", look.faint)])
-  ui.styled_text(runs, wraps: false)
+  ui.styled_text(runs, wraps)
 }

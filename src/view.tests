@@ -336,6 +336,27 @@ test "resizing neither answers the question nor hides it" {
   expect player.press("\x1b") == market and not player.session.has_quit()
 }
 
+test "other keys do nothing in a small window, whether or not it's asking" {
+  var player = Player.new()
+  page = player.press(each("", "\r", "c", "a", "?", "q"))
+  player.session.resize((60, 20))
+  small = player.screen()
+  expect player.press("ca?frm1. +\t{down}") == small
+  if not small.contains(question) { expect player.press(each("\r", "\x1b")) == small }
+  player.session.resize((80, 24))
+  expect player.screen() == page
+}
+
+test "staying leaves the same game in a small window as in a large one" {
+  var small = Player.new(), large = Player.new()
+  (first, answer) = (each("", " ", "\r", "r", "c{down}", "a", "?"), each("\r", "\x1b"))
+  expect small.press(first) == large.press(first)
+  small.session.resize((60, 20))
+  _ = small.press("q{answer}")
+  small.session.resize((80, 24))
+  expect small.screen() == large.press("q{answer}")
+}
+
 type Gesture = press_q | press_other(u8) | resize(u8)
 
 test "on any page and at any size, only a q that answers the question quits" (
