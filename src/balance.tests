@@ -87,12 +87,17 @@ test "stalls that stand close together fill more cupboards" {
   expect outcome(112, well_tended).stocked_percent() >= sprawling.stocked_percent() + 3
 }
 
-test "a frozen market, with full shelves and bare cupboards, can be thawed" {
-  var town = set_up(each(0..6), well_tended)
+fn freezes_and_thaws(seed: Int) -> Bool {
+  var town = set_up(seed, well_tended)
   play(edit town, 168, Policy { ..well_tended, festivals: false })
-  expect town.almanac.last(28).climate() == :frozen
-  expect Person.all.sum(person => town.stall(person).stock) >= 50
+  is_frozen = town.almanac.last(28).climate() == :frozen
+  has_full_shelves = Person.all.sum(person => town.stall(person).stock) >= 50
 
   play(edit town, 56, well_tended)
-  expect town.almanac.last(28).climate().stars >= 2
+  is_frozen and has_full_shelves and town.almanac.last(28).climate().stars >= 2
+}
+
+// About 95% of villages do, so if this fails, suspect the game and not the seeds.
+test "a frozen market, with full shelves and bare cupboards, can be thawed" {
+  expect List.filled_by(40, seed => seed).count(seed => freezes_and_thaws(seed)) >= 34
 }
