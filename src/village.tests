@@ -395,3 +395,46 @@ test "whatever the player does, counts and prices follow from the shoppers who w
     }
   }
 }
+
+// How a shopper's turn at a stall ended. At a bare shelf, they're `short` if they wouldn't have
+// paid.
+type Visit = bought | penniless | not_wanted | too_dear | turned_away | short
+
+// Replays a market in the first week of a village that's left alone, and follows one shopper.
+fn visits(seed: Int, weekday: Weekday, seller: Person, buyer: Person) -> List<Visit> {
+  var town = Village.new(seed), seen = List<Visit>()
+  while (town.day, town.phase) != (Int(weekday), :trading(0)) { town.advance() }
+  for _ in 0..market_turns {
+    var order = copy Person.all[..]
+    town.rng.shuffle(edit order)
+    for person in order {
+      before = copy town
+      town.take_turn(person)
+      if person == buyer and town.shopper(buyer).at == town.square.pitch_of(seller) {
+        seen.push(visit_between(before, town, seller, buyer))
+      }
+    }
+  }
+
+  seen
+}
+
+fn visit_between(before: Village, after: Village, seller: Person, buyer: Person) -> Visit {
+  (shown, offer) = (before.stall(seller), before.offer(buyer, seller.good))
+  if after.coins(buyer) < before.coins(buyer) { return :bought }
+  if before.coins(buyer) == 0 { return :penniless }
+  if offer == 0 { return :not_wanted }
+  if shown.stock > 0 { :too_dear } else if offer >= shown.price { :turned_away } else { :short }
+}
+
+// `test takings` in view.tests reads these markets for the sake of these shoppers. If a seed comes
+// to play out differently, find another that shows the same thing, and use it in both.
+test visits {
+  4, :tuesday, :edie, :ada     => [:bought, :turned_away]
+  98, :tuesday, :cleo, :bram   => [:penniless, :turned_away]
+  111, :saturday, :bram, :ivy  => [:bought, :too_dear]
+  94, :saturday, :edie, :ivy   => [:too_dear, :turned_away]
+  94, :saturday, :edie, :hal   => [:bought, :turned_away]
+  434, :saturday, :finn, :cleo => [:turned_away, :turned_away]
+  164, :saturday, :finn, :ivy  => [:short]
+}
