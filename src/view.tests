@@ -1,5 +1,6 @@
 // A Session runs the view with no terminal.
 import ./folk { Person }
+import ./square { distance }
 
 const up = "\x1b[A"
 const down = "\x1b[B"
@@ -75,22 +76,27 @@ test "the sidebar shows only the prices that a villager has seen" {
   expect player.press(" .....").contains("Cleo ?   Dov 1p")
 }
 
-// The screen in the first week of a village that's left alone, with this seller selected.
-fn first_week(seed: Int, weekday: calendar.Weekday, phase: village.Phase, seller: Person) -> Text {
+// A new game that has been given no orders, at this phase of this date in its first spring.
+fn left_alone(seed: Int, date: Size, phase: village.Phase) -> Player {
   var player = Player.new(seed: seed)
   edit game = player.game
-  while (game.village.day, game.village.phase) != (Int(weekday), phase) { game.step() }
-  pitch = game.village.square.pitch_of(seller)
-  game.move_cursor(pitch.column - game.cursor.column, pitch.row - game.cursor.row)
-  player.screen()
+  while (game.village.day + 1, game.village.phase) != (date, phase) { game.step() }
+  player
 }
 
-// What the sidebar says there of the seller's shelf and tally.
-fn takings(seed: Int, weekday: calendar.Weekday, phase: village.Phase, seller: Person) -> Text {
-  screen = first_week(seed, weekday, phase, seller)
+// Selects a seller, and returns what the sidebar says of their shelf and tally.
+fn Player.takings(edit self, seller: Person) -> Text {
+  pitch = @game.village.square.pitch_of(seller)
+  @game.move_cursor(pitch.column - @game.cursor.column, pitch.row - @game.cursor.row)
+  screen = @screen()
   shelf = screen.find_bytes(" to sell at ") else panic("no shelf is described")
   tally = screen.find_bytes("Sold ") else panic("no tally is shown")
   [shelf - 1, tally].map(at => screen[at..].cut('\n').0.trim()).join(". ")
+}
+
+fn takings(seed: Int, weekday: calendar.Weekday, phase: village.Phase, seller: Person) -> Text {
+  var player = left_alone(seed, Int(weekday) + 1, phase)
+  player.takings(seller)
 }
 
 test takings {
@@ -106,6 +112,64 @@ test takings {
   434, :saturday, :resting, :finn => "0 to sell at 3p. Sold 3, missed 1"
   // Ivy reached the bare shelf with less than the price on the sign.
   164, :saturday, :resting, :finn => "0 to sell at 2p. Sold 3, missed 0"
+}
+
+// The price that the buyer remembers there, and how many pitches away it is.
+fn Player.deal(self, buyer: Person, seller: Person) -> Text {
+  walker = @game.village.shopper(buyer)
+  price = walker.note(seller).map(note => "{note.price}p") else "unseen"
+  "{price}, {distance(walker.at, @game.village.square.pitch_of(seller))} away"
+}
+
+test "Gus passes Edie by, and walks three pitches to save a coin" {
+  var player = left_alone(109, 6, :trading(5))
+  expect player.deal(:gus, :edie) == "2p, 0 away" and player.deal(:gus, :finn) == "1p, 3 away"
+  expect player.takings(:edie) == "2 to sell at 2p. Sold 2, missed 2"
+  expect player.game.village.coins(:gus) == 4
+}
+
+test "Jo sets off for the baker who was cheaper when last seen" {
+  var player = left_alone(1557, 13, :trading(1))
+  expect player.deal(:jo, :ada) == "2p, 1 away" and player.deal(:jo, :bram) == "1p, 4 away"
+  player.game.step()
+  expect player.takings(:ada).ends_with("at 1p. Sold 3, missed 0")
+  expect player.deal(:jo, :ada).starts_with("2p") and player.deal(:jo, :bram) == "1p, 3 away"
+  expect player.game.village.coins(:jo) == 2
+    and player.game.village.household(:jo).kept(:bread) == 0
+}
+
+fn Player.has_paid(self, buyer: Person, seller: Person) -> Bool {
+  town = @game.village
+  town.ledger.coins
+    .flat_map(coin => coin.history.value)
+    .any(
+      payment => payment.day == town.day
+        and payment.from == :villager(buyer)
+        and payment.to == :villager(seller)
+    )
+}
+
+test "at the same price and distance, Hal buys from his usual baker" {
+  var player = left_alone(244, 6, :trading(4))
+  expect player.deal(:hal, :ada) == "1p, 1 away" and player.deal(:hal, :bram) == "1p, 1 away"
+  player.game.step()
+  expect player.takings(:bram).ends_with("Sold 2, missed 0") and player.has_paid(:hal, :bram)
+  expect player.takings(:ada).ends_with("Sold 4, missed 0")
+}
+
+test "Dov tries his usual brewer, who is second by name" {
+  var player = left_alone(2, 2, :trading(0))
+  expect player.deal(:dov, :ivy) == "unseen, 1 away" and player.deal(:dov, :jo) == "unseen, 1 away"
+  player.game.step()
+  expect player.takings(:jo).ends_with("Sold 2, missed 0") and player.has_paid(:dov, :jo)
+  expect player.takings(:ivy).ends_with("Sold 0, missed 0")
+}
+
+test "Ivy tries her usual woodcutter, who is first by name" {
+  var player = left_alone(1, 2, :trading(0))
+  expect player.deal(:ivy, :gus) == "unseen, 1 away" and player.deal(:ivy, :hal) == "unseen, 1 away"
+  player.game.step()
+  expect player.takings(:gus).ends_with("Sold 1, missed 0") and player.has_paid(:ivy, :gus)
 }
 
 test "each sign has its own price today, and the sidebar has the prices as they were seen" {
