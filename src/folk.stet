@@ -21,18 +21,27 @@ pub table supply_for(good: Good) -> Good {
   :ale     => :bread
 }
 
-// Each good has two sellers, so that buyers have something to compare.
-pub table Person | title: Str | good: Good {
-  ada            | "Ada"      | :bread
-  bram           | "Bram"     | :bread
-  cleo           | "Cleo"     | :eggs
-  dov            | "Dov"      | :eggs
-  edie           | "Edie"     | :baskets
-  finn           | "Finn"     | :baskets
-  gus            | "Gus"      | :wood
-  hal            | "Hal"      | :wood
-  ivy            | "Ivy"      | :ale
-  jo             | "Jo"       | :ale
+// Each good has two sellers, so that buyers have something to compare. The people of a circle are
+// one another's usual sellers.
+pub table Person | title: Str | good: Good | circle: Size {
+  ada            | "Ada"      | :bread     | 1
+  bram           | "Bram"     | :bread     | 2
+  cleo           | "Cleo"     | :eggs      | 1
+  dov            | "Dov"      | :eggs      | 2
+  edie           | "Edie"     | :baskets   | 1
+  finn           | "Finn"     | :baskets   | 2
+  gus            | "Gus"      | :wood      | 1
+  hal            | "Hal"      | :wood      | 2
+  ivy            | "Ivy"      | :ale       | 1
+  jo             | "Jo"       | :ale       | 2
+}
+
+pub fn Person.usually_buys_from(self, seller: Person) -> Bool {
+  claim result
+    == ((self is :ada | :cleo | :edie | :gus | :ivy)
+      == (seller is :ada | :cleo | :edie | :gus | :ivy))
+
+  @circle == seller.circle
 }
 
 expect Good.all.size == good_count and Person.all.size == person_count

@@ -15,15 +15,16 @@ const days_until_stale = 4
 pub data Note { day: Size, price: Price, is_sold_out: Bool }
 
 pub type Shopper {
+  pub readonly person: Person,
   pub readonly at: Pitch,
   pub readonly notes: [Note?; person_count] = [none; person_count],
 }
   claim every method except [look] { @notes == old @notes }
 
-pub fn Shopper.new(at: Pitch) -> Shopper {
+pub fn Shopper.new(person: Person, at: Pitch) -> Shopper {
   claim every seller: Person { result.note(seller) is none }
 
-  Shopper { at }
+  Shopper { person, at }
 }
 
 pub fn Shopper.note(self, seller: Person) -> Note? { @notes[Int(seller)] }
@@ -81,6 +82,19 @@ pub fn Shopper.best_stall(self, good: Good, offer: Size, square: Square, day: Si
     }
   }
 
+  // Of two equal deals, it's the cheaper, and at the same price their usual seller's.
+  claim every other: Person {
+    if result is some(chosen)
+        and other != chosen
+        and other.good == good
+        and @cost(other, offer, square, day) == @cost(chosen, offer, square, day) {
+      @note(chosen) is some(taken)
+        and @note(other) is some(passed)
+        and taken.price <= passed.price
+        and (taken.price < passed.price or @person.usually_buys_from(chosen))
+    }
+  }
+
   var best: (Person, Size)? = none
   for seller in Person.all {
     if seller.good != good { continue }
@@ -95,9 +109,25 @@ pub fn Shopper.best_stall(self, good: Good, offer: Size, square: Square, day: Si
 // The nearest stall that sells one of these goods, and that they haven't seen lately. Everyone
 // knows their neighbors' trades, but not their prices or their stock.
 pub fn Shopper.stall_to_try(self, goods: [Good], square: Square, day: Size) -> Person? {
+  claim if result is some(chosen) { goods.has(chosen.good) and not @has_seen_lately(chosen, day) }
+
+  // It comes before every other stall that's worth a look.
+  claim every other: Person {
+    if result != other and goods.has(other.good) and not @has_seen_lately(other, day) {
+      result is some(chosen) and @looks_sooner(chosen, other, square)
+    }
+  }
+
   Person.all
     .filter(seller => goods.has(seller.good) and not @has_seen_lately(seller, day))
     .min_by(seller => distance(@at, square.pitch_of(seller)))
+}
+
+spec fn Shopper.looks_sooner(self, chosen: Person, other: Person, square: Square) -> Bool {
+  (near, far) = (distance(@at, square.pitch_of(chosen)), distance(@at, square.pitch_of(other)))
+  if near != far { return near < far }
+  if chosen.good != other.good { return Int(chosen.good) < Int(other.good) }
+  @person.usually_buys_from(chosen)
 }
 
 fn Shopper.has_seen_lately(self, seller: Person, day: Size) -> Bool {

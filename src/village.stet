@@ -38,6 +38,8 @@ pub type Village {
   shoppers: [Shopper; person_count],
   rng: Rng,
 }
+  // Everyone shops as themselves, and so has their own usual sellers.
+  claim every i in 0..person_count { Int(@shoppers[i].person) == i }
   // Only a festival or a repair spends the toll.
   claim every pub method except [book_festival, repair] { @toll() >= (old self).toll() }
   // No coin ever forgets a payment, or where it began.
@@ -62,10 +64,10 @@ pub fn Village.new(seed: Int) -> Village {
   var rng = random.new(seed)
   square = Square.scattered(edit rng)
   var households = [Household.new(:ada); person_count]
-  var shoppers = [Shopper.new(well); person_count]
+  var shoppers = [Shopper.new(:ada, well); person_count]
   for i, person in Person.all {
     households[i] = Household.new(person)
-    shoppers[i] = Shopper.new(square.pitch_of(person))
+    shoppers[i] = Shopper.new(person, square.pitch_of(person))
   }
 
   Village {

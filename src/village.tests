@@ -171,6 +171,22 @@ fn stall_at_two_pennies() -> Stall {
   dear
 }
 
+test "a shopper goes for eggs before baskets that are as near, even cheaper ones from a usual seller" {
+  var village = village_in_rows()
+  village.stalls[Int(Person.dov)] = stall_at_two_pennies()
+  village.ledger.pay(0, :villager(:jo), :villager(:ada), 2, :sale(:bread, true))
+  village.move_stall(:ada, Pitch { column: 4, row: 1 })
+  village.move_stall(:dov, Pitch { column: 3, row: 1 })
+  for seller in [Person.dov, :edie] {
+    village.shoppers[Int(Person.ada)].go_home(village.square.pitch_of(seller))
+    village.shoppers[Int(Person.ada)].look(village.square, village.stalls, 0)
+  }
+
+  expect village.errand(:ada) == :buy(:edie)
+  village.send_everyone_home()
+  expect village.errand(:ada) == :buy(:dov)
+}
+
 test "each market costs the fullest purse one coin, until the box is full" {
   var village = Village.new(1)
   village.ledger.pay(0, :villager(:ada), :villager(:jo), 1, :sale(:ale, false))
