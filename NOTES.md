@@ -1,11 +1,7 @@
 # Notes
 
 ## Open questions
-- Should the alphabet settle a tie between two stalls? They tie at the same price and distance, and
-  when one is 1p cheaper and exactly three pitches farther. Over a year in 1,000 villages, the first
-  seller of each good by name sells 3% to 9% more than the other. Favoring the cheaper stall hardly
-  changes that (2% to 8%), so to be fair, ties would have to go by lot or take turns. It's left alone
-  because you asked that how shoppers choose stay as it is. Either change alters how seeds play out.
+None.
 
 ## What must always hold
 1. Every coin has exactly one holder, and no coin is ever made or lost.
@@ -21,6 +17,8 @@
 9. A seller who closes with goods left that anyone found too dear asks 1p less, down to 1p.
 10. "Missed" is the number of different shoppers whose sale that stall missed at the latest market.
 11. No single press of q ends a game that hasn't just asked, on any page and at any size.
+12. Of two equal deals that they know of, a shopper takes the cheaper, and at the same price their
+    usual seller's.
 
 ## Other rules that a player would notice
 - Play is endless, and each season ends with a report.
@@ -29,13 +27,16 @@
 - Everyone uses the four goods that they don't make, and one good goes faster in each season.
 - A market has six turns. In each, a shopper walks one pitch and may buy one item where they stand.
 - Shoppers know who sells what, and where. They learn prices and stock only by visiting, and count
-  a walk of three pitches as one coin. Of two equal deals, they take the seller who's first by name.
+  a walk of three pitches as one coin.
+- Ada, Cleo, Edie, Gus and Ivy are one another's usual sellers. So are Bram, Dov, Finn, Hal and Jo.
+- A shopper who goes to look at a stall tries their usual seller, if both sellers of the good are
+  equally near and worth a look. A tie between goods goes in the order bread, eggs, baskets, wood, ale.
 - A buyer offers all the coins outside their hoard for a good that has run out, and less for spares.
   A cupboard holds three of each good.
 - A sale can be missed in any turn that a shopper who'd offer something for the good ends at its
   stall, whatever they did there earlier. At a bare shelf, it's missed if their offer meets the price
-  on the sign. At a stocked one, it's missed as too dear if they don't buy, whether the price is above
-  their offer or they know of a better deal.
+  on the sign, even if they know of a better deal. At a stocked one, it's missed as too dear if they
+  don't buy, whether the price is above their offer or they know of a better deal.
 - Buying later doesn't undo a miss. If a shopper is missed for both reasons, both count toward the price.
 - A price also falls by 1p, down to 1p, if four or more items are left.
 - Nerves worsen with a market that sold nothing off a stocked shelf, a nervous neighbor, a storm or

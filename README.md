@@ -57,12 +57,16 @@ The numbers are those of the rules in NOTES.md.
 - A tally starts empty at each market, and loses nobody until the next one opens. "Missed" counts
   each shopper in it once.
 
-**What buyers know (5)**
+**What buyers know, and how they choose (5, 12)**
 - Shoppers start with no notes, walk at most one pitch a turn, and note only the stall where they
   stand.
 - Where a buyer goes depends only on the day, the layout, and their own place, notes, cupboard,
   nerves and purse. It would be the same if every price and shelf were different.
 - They buy just when their notes make the stall where they stand the best that they know of.
+- Of two equal deals for a good, the best is the one that they remember as cheaper, and at the same
+  price their usual seller's.
+- When they go to look, they pass over their usual seller for a rival only if the rival is nearer, or
+  they've seen their usual seller lately.
 
 **The toll (6)**
 - Only a festival or a repair spends it, and only after `f` or `r` is pressed. One that's refused
@@ -91,7 +95,8 @@ The numbers are those of the rules in NOTES.md.
 ### Where the proofs stop
 - They take a key or a tick as the terminal library reports it, and say nothing of what's drawn.
 - They take some amounts from the code: how many coins a mood hoards, what a buyer offers for a
-  spare, what a walk is worth, how much is a glut, and what a repair costs.
+  spare, what a walk is worth, how soon a stall is worth another look, how much is a glut, and what a
+  repair costs.
 - Sales and misses are proved for one shopper's turn. That nobody has two of those in one turn of a
   market, and that nothing else changes hands or is tallied between them, is only tested.
 

@@ -44,6 +44,19 @@ pub fn Village.errand(self, buyer: Person) -> Errand {
     }
   }
 
+  // They go to look at a rival of their usual seller only if it's nearer, or they've seen their
+  // usual seller lately.
+  claim every usual: Person {
+    if result is :look(rival)
+        and rival != usual
+        and rival.good == usual.good
+        and buyer.usually_buys_from(usual) {
+      at = @shopper(buyer).at
+      distance(at, @square.pitch_of(rival)) < distance(at, @square.pitch_of(usual))
+        or @shopper(buyer).has_seen_lately(usual, @day)
+    }
+  }
+
   home = @household(buyer)
   walker = @shopper(buyer)
   wanted = Good.all.filter(good => @offer(buyer, good) > 0)

@@ -95,12 +95,14 @@ pub fn Shopper.best_stall(self, good: Good, offer: Size, square: Square, day: Si
     }
   }
 
-  var best: (Person, Size)? = none
+  var best: (Person, (Size, Price, Bool))? = none
   for seller in Person.all {
     if seller.good != good { continue }
+    note = @note(seller) else continue
     cost = @cost(seller, offer, square, day) else continue
-    if best is some((_, lowest)) and lowest <= cost { continue }
-    best = (seller, cost)
+    rank = (cost, note.price, not @person.usually_buys_from(seller))
+    if best is some((_, lowest)) and lowest <= rank { continue }
+    best = (seller, rank)
   }
 
   best?.0
@@ -120,7 +122,13 @@ pub fn Shopper.stall_to_try(self, goods: [Good], square: Square, day: Size) -> P
 
   Person.all
     .filter(seller => goods.has(seller.good) and not @has_seen_lately(seller, day))
-    .min_by(seller => distance(@at, square.pitch_of(seller)))
+    .min_by(
+      seller => (
+        distance(@at, square.pitch_of(seller)),
+        Int(seller.good),
+        not @person.usually_buys_from(seller),
+      )
+    )
 }
 
 spec fn Shopper.looks_sooner(self, chosen: Person, other: Person, square: Square) -> Bool {
@@ -130,6 +138,6 @@ spec fn Shopper.looks_sooner(self, chosen: Person, other: Person, square: Square
   @person.usually_buys_from(chosen)
 }
 
-fn Shopper.has_seen_lately(self, seller: Person, day: Size) -> Bool {
+pub fn Shopper.has_seen_lately(self, seller: Person, day: Size) -> Bool {
   @note(seller) is some(note) and day - note.day < days_until_stale
 }

@@ -100,18 +100,18 @@ fn takings(seed: Int, weekday: calendar.Weekday, phase: village.Phase, seller: P
 }
 
 test takings {
-  4, :tuesday, :trading(6), :edie => "0 to sell at 1p. Sold 5, missed 4"
-  4, :tuesday, :resting, :edie    => "0 to sell at 2p. Sold 5, missed 4"
+  2736, :tuesday, :trading(6), :edie => "0 to sell at 1p. Sold 5, missed 4"
+  2736, :tuesday, :resting, :edie    => "0 to sell at 2p. Sold 5, missed 4"
   // Bram came with no coins, was paid, and then found her sold out.
-  98, :tuesday, :resting, :cleo   => "0 to sell at 2p. Sold 5, missed 1"
+  2148, :tuesday, :resting, :cleo    => "0 to sell at 2p. Sold 5, missed 1"
   // Ivy bought a loaf, and later found another too dear.
-  111, :saturday, :resting, :bram => "1 to sell at 1p. Sold 3, missed 1"
-  // Ivy found her too dear, and later sold out. Hal bought one, and was turned away for a second.
-  94, :saturday, :resting, :edie  => "0 to sell at 3p. Sold 4, missed 2"
+  111, :saturday, :resting, :bram    => "1 to sell at 1p. Sold 3, missed 1"
+  // Hal found her too dear, and later sold out. Jo bought one, and was turned away for a second.
+  167, :saturday, :resting, :edie    => "0 to sell at 3p. Sold 4, missed 2"
   // Cleo was turned away twice.
-  434, :saturday, :resting, :finn => "0 to sell at 3p. Sold 3, missed 1"
+  434, :saturday, :resting, :finn    => "0 to sell at 3p. Sold 3, missed 1"
   // Ivy reached the bare shelf with less than the price on the sign.
-  164, :saturday, :resting, :finn => "0 to sell at 2p. Sold 3, missed 0"
+  164, :saturday, :resting, :finn    => "0 to sell at 2p. Sold 3, missed 0"
 }
 
 // The price that the buyer remembers there, and how many pitches away it is.
@@ -340,7 +340,7 @@ test "the market page says how trade stands, and what might help" {
   var player = Player.new()
   while player.game.village.day < 7 { player.game.step() }
   screen = player.screen()
-  expect screen.contains("sluggish 62%  coins ×2.7")
+  expect screen.contains("sluggish 62%  coins ×2.8")
   expect screen.contains("6 coins lie idle in the toll box.")
 }
 

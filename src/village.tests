@@ -446,11 +446,11 @@ fn visit_between(before: Village, after: Village, seller: Person, buyer: Person)
 // `test takings` in view.tests reads these markets for the sake of these shoppers. If a seed comes
 // to play out differently, find another that shows the same thing, and use it in both.
 test visits {
-  4, :tuesday, :edie, :ada     => [:bought, :turned_away]
-  98, :tuesday, :cleo, :bram   => [:penniless, :turned_away]
+  2736, :tuesday, :edie, :ada  => [:bought, :turned_away]
+  2148, :tuesday, :cleo, :bram => [:penniless, :turned_away]
   111, :saturday, :bram, :ivy  => [:bought, :too_dear]
-  94, :saturday, :edie, :ivy   => [:too_dear, :turned_away]
-  94, :saturday, :edie, :hal   => [:bought, :turned_away]
+  167, :saturday, :edie, :hal  => [:too_dear, :turned_away]
+  167, :saturday, :edie, :jo   => [:bought, :turned_away]
   434, :saturday, :finn, :cleo => [:turned_away, :turned_away]
   164, :saturday, :finn, :ivy  => [:short]
 }
