@@ -83,6 +83,15 @@ pub proof fn errand_uses_only_what_is_known(a: Village, b: Village, buyer: Perso
   require a.household(buyer) == b.household(buyer) and a.coins(buyer) == b.coins(buyer)
 
   claim a.errand(buyer) == b.errand(buyer)
+
+  // The buyer wants the same goods in both, and knows the same best stall for each.
+  prove every good: Good { a.offer(buyer, good) == b.offer(buyer, good) }
+
+  wanted = Good.all.filter(good => a.offer(buyer, good) > 0)
+  prove wanted == Good.all.filter(good => b.offer(buyer, good) > 0)
+  walker = a.shopper(buyer)
+  prove wanted.filter_map(good => walker.best_stall(good, a.offer(buyer, good), a.square, a.day))
+    == wanted.filter_map(good => walker.best_stall(good, b.offer(buyer, good), b.square, b.day))
 }
 
 // The shopper has walked at most one pitch, and any new note is today's price where they now stand.
