@@ -1,7 +1,11 @@
 # Notes
 
 ## Open questions
-None.
+- Should the days on which a household uses things up still follow its place in the alphabet? Ties
+  favor neither seller, but the two circles of usual sellers run out on different days. Over a year in
+  1,000 tended villages with three markets a week, the first seller by name sells from 2% less (wood)
+  to 4% more (ale) than the other, and swapping the circles' days reverses each lead. It's left alone
+  because you asked that nothing else about shopping change. A change alters how seeds play out.
 
 ## What must always hold
 1. Every coin has exactly one holder, and no coin is ever made or lost.

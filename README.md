@@ -61,7 +61,7 @@ The numbers are those of the rules in NOTES.md.
 - Shoppers start with no notes, walk at most one pitch a turn, and note only the stall where they
   stand.
 - Where a buyer goes depends only on the day, the layout, and their own place, notes, cupboard,
-  nerves and purse. It would be the same if every price and shelf were different.
+  nerves, purse and usual sellers. It would be the same if every price and shelf were different.
 - They buy just when their notes make the stall where they stand the best that they know of.
 - Of two equal deals for a good, the best is the one that they remember as cheaper, and at the same
   price their usual seller's.
@@ -95,8 +95,8 @@ The numbers are those of the rules in NOTES.md.
 ### Where the proofs stop
 - They take a key or a tick as the terminal library reports it, and say nothing of what's drawn.
 - They take some amounts from the code: how many coins a mood hoards, what a buyer offers for a
-  spare, what a walk is worth, how soon a stall is worth another look, how much is a glut, and what a
-  repair costs.
+  spare, what a deal costs in coins and walking, which stalls count as seen lately, how much is a
+  glut, and what a repair costs.
 - Sales and misses are proved for one shopper's turn. That nobody has two of those in one turn of a
   market, and that nothing else changes hands or is tallied between them, is only tested.
 
@@ -105,7 +105,8 @@ The numbers are those of the rules in NOTES.md.
 - Whole markets. Random games are audited at every step, to see that payments match the goods that
   moved, and that counts and closing prices follow from the shoppers who were let down.
 - Work, appetites, nerves, weather and the almanac. Whole years played by simple policies check that
-  a tended market flourishes, that a neglected one freezes, and that it can be thawed.
+  a tended market flourishes, that a neglected one freezes, and that at least 34 villages of 40
+  freeze without festivals and then thaw with them.
 - The screens, and that each key does its job.
 
 ## What's checked at run time
