@@ -1,11 +1,8 @@
 # Notes
 
 ## Open questions
-- Should the days on which a household uses things up still follow its place in the alphabet? Ties
-  favor neither seller, but the two circles of usual sellers run out on different days. Over a year in
-  1,000 tended villages with three markets a week, the first seller by name sells from 2% less (wood)
-  to 4% more (ale) than the other, and swapping the circles' days reverses each lead. It's left alone
-  because you asked that nothing else about shopping change. A change alters how seeds play out.
+- Should a new game start paused? "New games are paused before their first step" is read as how the
+  ticket's cases are played. A new village still runs as soon as its help is closed.
 
 ## What must always hold
 1. Every coin has exactly one holder, and no coin is ever made or lost.
@@ -23,12 +20,16 @@
 11. No single press of q ends a game that hasn't just asked, on any page and at any size.
 12. Of two equal deals that they know of, a shopper takes the cheaper, and at the same price their
     usual seller's.
+13. Saving, leaving and coming back never change what happens: given the same orders at the same
+    steps, the village goes on exactly as if I'd never stopped.
+14. A saved village is only ever replaced by a whole, later save of that same village.
 
 ## Other rules that a player would notice
 - Play is endless, and each season ends with a report.
 - The trades form a ring: bakers need eggs, egg sellers baskets, weavers wood, woodcutters ale, and
   brewers bread. Lacking that supply halves their work, and so does a market day.
 - Everyone uses the four goods that they don't make, and one good goes faster in each season.
+  The days on which a household uses things up follow its place in the alphabet.
 - A market has six turns. In each, a shopper walks one pitch and may buy one item where they stand.
 - Shoppers know who sells what, and where. They learn prices and stock only by visiting, and count
   a walk of three pitches as one coin.
@@ -66,3 +67,15 @@
 - q asks whether to leave, and resizing neither answers the question nor hides it. A second q leaves,
   and Esc or Enter goes back to the market. Ctrl-C doesn't ask. In a window that's too small, the
   game's other keys do nothing.
+- A kept village is saved as it starts, at each season's end, on leaving, and at `s` on the market
+  page. Only `s` says "Saved." A stall that's being carried is saved where it stood.
+- A save that fails says why on the market page, as a refused order does, and on the almanac until a
+  save works. If the second q can't save, it asks "Leave anyway?", where q leaves with status 1 and
+  doesn't try again. Ctrl-C and signals keep their statuses, and report a failure on standard error.
+- If the village's file is removed during a game, the next save puts it back. If something else has
+  taken its place, that's left alone and the save fails.
+- A village comes back on the market page, paused, with its marked coin, selected pitch and pace.
+- A file is refused if it's unreadable, empty, cut short, changed or not a village, if its coins or
+  their histories are wrong, or if another game has it open, even through a symbolic link. So is a
+  village in a folder where its lock can't be made. A refusal is one line on standard error, with
+  status 1, and leaves the file untouched.
