@@ -1,4 +1,5 @@
 // The figures for each day, and what they add up to.
+import bytes { Bytes }
 import ./calendar { week_days }
 import ./folk { good_count, person_count }
 import ./ledger { coin_count }
@@ -54,6 +55,8 @@ pub fn total(days: [Figures]) -> Figures {
 }
 
 pub type Almanac { finished_days: Frozen<List<Figures>>, today: Figures = Figures {} }
+
+pub Almanac is Bytes
 
 pub fn Almanac.new() -> Almanac { Almanac { finished_days: Frozen.of(List<Figures>()) } }
 

@@ -15,6 +15,11 @@ pub table Pace | beats_per_tick: Size {
   fastest      | 24
 }
 
+type Beats = Int where 0 <= it < beats_per_turn
+
+// What's kept of a game from one sitting to the next.
+pub data Progress { village: Village, beats: Beats, pace: Pace, cursor: Pitch, marked: CoinId }
+
 // Time passes only on the market page.
 pub type Page = help | market | coins | almanac | leaving
 
@@ -24,7 +29,7 @@ pub type App {
   pub readonly pace: Pace = :normal,
   pub readonly is_paused: Bool = false,
   // How far the clock is toward the village's next step.
-  pub readonly beats: Size = 0,
+  pub readonly beats: Beats = 0,
   pub readonly cursor: Pitch,
   // The owner of the stall that has been picked up. It stays where it was until it's put down.
   pub readonly carried: Person? = none,
@@ -53,13 +58,29 @@ pub fn App.new(seed: Int) -> App {
   App { cursor: town.square.pitch_of(:ada), village: town }
 }
 
+pub fn App.progress(self) -> Progress {
+  Progress { village: @village, beats: @beats, pace: @pace, cursor: @cursor, marked: @marked }
+}
+
+pub fn App.resume(take progress: Progress) -> App {
+  Progress { village: town, beats, pace, cursor, marked } = take progress
+  App { village: town, page: :market, pace, is_paused: true, beats, cursor, marked }
+}
+
+// Coming back gives the very same village, luck included, and a step depends on nothing else.
+pub proof fn resumes_as_it_was(game: App) {
+  spec back = App.resume(game.progress())
+  claim identical(back.village, game.village) and back.beats == game.beats
+  claim back.marked == game.marked and back.cursor == game.cursor and back.pace == game.pace
+  claim back.page == :market and back.is_paused and back.carried is none
+}
+
 pub fn App.is_running(self) -> Bool { @page == :market and not @is_paused and @carried is none }
 
 pub fn App.tick(edit self) {
   claim identical(@village, old @village) or identical(@village, (old @village).advanced())
 
-  @beats += @pace.beats_per_tick
-  if @beats >= beats_per_turn { @step() }
+  if Beats.of(@beats + @pace.beats_per_tick) is some(beats) { @beats = beats } else { @step() }
 }
 
 // Each season ends with a look at the almanac.

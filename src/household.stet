@@ -1,6 +1,7 @@
 // One villager's cupboard and nerves, which decide what they want and what they'll pay for it.
 must only panic explicitly
 
+import bytes { Bytes }
 import ./calendar
 import ./folk { Good, Person, good_count, supply_for }
 
@@ -24,6 +25,8 @@ pub type Household {
   cupboard: [Kept; good_count] = [1; good_count],
   nerves: Nerves = 0,
 }
+
+pub Household is Bytes
 
 pub fn Household.new(person: Person) -> Household { Household { person } }
 

@@ -1,6 +1,7 @@
 // Who holds each coin, and how it got there. `Ledger.pay` is the only way to move a coin.
 must only panic explicitly
 
+import bytes { Bytes }
 import ./folk { Good, Person, person_count }
 
 pub const coin_count = 24
@@ -22,6 +23,8 @@ pub type Coin {
   pub readonly history: Frozen<List<Payment>>,
 }
   claim is_chain(@first_holder, @history.value, @holder)
+
+pub Coin is Bytes
 
 // Each payment was made by whoever received the one before it, to somebody else.
 spec fn is_chain(first: Holder, history: [Payment], last: Holder) -> Bool {
@@ -52,6 +55,8 @@ pub type Ledger { pub readonly coins: List<Coin>, pub readonly payment_count: In
   claim @coins.size == coin_count
   // No coin has arrived since the latest payment, so the next one's go to the back of a purse.
   claim every coin in @coins { coin.arrival() <= @payment_count }
+
+pub Ledger is Bytes
 
 // Each villager starts with two coins, and the rest are in the toll box.
 pub fn Ledger.new() -> Ledger {

@@ -2,6 +2,7 @@
 // take a note of the stall that they're standing at.
 must only panic explicitly
 
+import bytes { Bytes }
 import ./folk { Good, Person, person_count }
 import ./square { Pitch, Square, distance }
 import ./stall { Price, Stall }
@@ -20,6 +21,8 @@ pub type Shopper {
   pub readonly notes: [Note?; person_count] = [none; person_count],
 }
   claim every method except [look] { @notes == old @notes }
+
+pub Shopper is Bytes
 
 pub fn Shopper.new(person: Person, at: Pitch) -> Shopper {
   claim every seller: Person { result.note(seller) is none }

@@ -1,4 +1,5 @@
 // The market square: a grid of pitches around a well, and whose stall stands on each.
+import bytes { Bytes }
 import random { Rng }
 import ./folk { Person, person_count }
 
@@ -37,6 +38,8 @@ pub type Square { pitches: [Pitch; person_count] }
   claim every i in 0..person_count {
     @pitches[i] != well and every j in 0..person_count { i == j or @pitches[i] != @pitches[j] }
   }
+
+pub Square is Bytes
 
 // The stalls start wherever their owners happened to put them down.
 pub fn Square.scattered(edit rng: Rng) -> Square {

@@ -1,6 +1,7 @@
 // One seller's shelf, price and awning. A stall knows nothing about any other.
 must only panic explicitly
 
+import bytes { Bytes }
 import ./folk { Person, person_count }
 
 pub const max_price = 9
@@ -72,6 +73,8 @@ pub type Stall {
 }
   // Only the seller's own reckoning at closing time changes a price.
   claim every method except [close] { @price == old @price }
+
+pub Stall is Bytes
 
 pub fn Stall.new() -> Stall { Stall {} }
 

@@ -2,6 +2,7 @@
 // decide everything that happens.
 must only panic explicitly
 
+import bytes { Bytes }
 import random { Rng }
 import ./almanac { Almanac }
 import ./calendar { Weekday, week_days }
@@ -54,6 +55,8 @@ pub type Village {
         and @shopper(person).notes == (old self).shopper(person).notes
     }
   }
+
+pub Village is Bytes
 
 pub fn Village.new(seed: Int) -> Village {
   // Nobody has seen a stall yet.

@@ -1,0 +1,49 @@
+// A saved game as bytes: a line that says what they are, the game, and a checksum of both.
+import bytes { Bytes }
+import crc
+import ./app { App, Progress }
+
+pub const heading = "Follow One Coin\n"
+const checksum_size = 4
+
+// `sitting` is drawn afresh each time that a village is opened, so a game can tell its own saves.
+pub data Save { sitting: u64, progress: Progress }
+
+Save is Bytes { is_saved = true }
+
+pub table Flaw  | message: Str {
+  empty         | "it's empty"
+  not_a_village | "it isn't a village"
+  damaged       | "it's damaged or cut short"
+  impossible    | "it holds a village that this game couldn't have made"
+}
+
+pub fn encode(save: Save) -> List<u8> { sealed(bytes.encode(save)) }
+
+fn sealed(body: [u8]) -> List<u8> {
+  var contents = copy heading.bytes
+  contents.extend(body)
+  contents.put_le32(crc.crc32(0, contents))
+  contents
+}
+
+// Decoding tests every range and claim of the village's types, such as that a history is a chain.
+pub fn decode(contents: [u8]) -> Save {
+  bytes.try_decode<Save>(unsealed(contents)) else fail Flaw.impossible
+}
+
+fn unsealed(contents: [u8]) -> [u8] {
+  if contents.is_empty() { fail Flaw.empty }
+  if not contents.starts_with(heading) { fail Flaw.not_a_village }
+  end = contents.size - checksum_size
+  if end < heading.size or contents.le32(end) != crc.crc32(0, contents[..end]) { fail Flaw.damaged }
+  contents[heading.size..end]
+}
+
+// Whatever was sealed is given back.
+pub fn unseals(body: [u8]) -> Bool {
+  claim succeeds and result
+
+  contents = sealed(body)
+  unsealed(contents) == body
+}
