@@ -80,6 +80,17 @@ pub fn Almanac.periods(self, days: Size) -> List<Figures> {
   @finished_days.chunks(days).map(period => total(period))
 }
 
+// Whether these could be the figures for this many days, in which coins changed hands this often.
+pub fn Almanac.could_cover(self, days: Int, coin_moves: Int) -> Bool {
+  @finished_days.size == days
+    and @finished_days.all(day => day.days == 1 and day.is_within(coin_moves))
+    and @today.is_within(coin_moves)
+}
+
+fn Figures.is_within(self, coin_moves: Int) -> Bool {
+  @stocked <= cupboard_places and @sales <= @coins_spent <= coin_moves
+}
+
 test climate_for {
   85, false => :flourishing
   84, true  => :steady

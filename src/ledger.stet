@@ -27,7 +27,7 @@ pub type Coin {
 pub Coin is Bytes
 
 // Each payment was made by whoever received the one before it, to somebody else.
-spec fn is_chain(first: Holder, history: [Payment], last: Holder) -> Bool {
+pub spec fn is_chain(first: Holder, history: [Payment], last: Holder) -> Bool {
   last == holder_after(first, history, history.size) and every i in 0..history.size {
     history[i].from == holder_after(first, history, i) and history[i].to != history[i].from
   }
@@ -59,11 +59,12 @@ pub type Ledger { pub readonly coins: List<Coin>, pub readonly payment_count: In
 pub Ledger is Bytes
 
 // Each villager starts with two coins, and the rest are in the toll box.
+pub fn first_holder_of(id: CoinId) -> Holder {
+  if id < 2 * person_count { :villager(Person.all[id / 2]) } else { :toll_box }
+}
+
 pub fn Ledger.new() -> Ledger {
-  coins = List.filled_by(
-    coin_count,
-    id => Coin.new(if id < 2 * person_count { :villager(Person.all[id / 2]) } else { :toll_box }),
-  )
+  coins = List.filled_by(coin_count, id => Coin.new(first_holder_of(id)))
   Ledger { coins, payment_count: 0 }
 }
 

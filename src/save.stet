@@ -1,7 +1,9 @@
 // A saved game as bytes: a line that says what they are, the game, and a checksum of both.
 import bytes { Bytes }
 import crc
-import ./app { App, Progress }
+import ./app { Progress }
+import ./audit
+import ./ledger
 
 pub const heading = "Follow One Coin\n"
 const checksum_size = 4
@@ -29,7 +31,17 @@ fn sealed(body: [u8]) -> List<u8> {
 
 // Decoding tests every range and claim of the village's types, such as that a history is a chain.
 pub fn decode(contents: [u8]) -> Save {
-  bytes.try_decode<Save>(unsealed(contents)) else fail Flaw.impossible
+  // However the bytes were made, these are the 24 coins, each with a chain from where it began.
+  claim if succeeds {
+    coins = result.progress.village.ledger.coins
+    coins.size == 24 and every id in 0..24 {
+      ledger.is_chain(ledger.first_holder_of(id), coins[id].history.value, coins[id].holder)
+    }
+  }
+
+  save = bytes.try_decode<Save>(unsealed(contents)) else fail Flaw.impossible
+  if not audit.passes(save.progress.village) { fail Flaw.impossible }
+  save
 }
 
 fn unsealed(contents: [u8]) -> [u8] {

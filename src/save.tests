@@ -1,5 +1,10 @@
+import ./almanac { Figures }
+import ./app { App }
 import ./calendar { Weekday }
+import ./folk { Person }
+import ./ledger { Holder, Payment }
 import ./square { Pitch }
+import ./village { Phase }
 
 fn saved(game: App) -> List<u8> { encode(Save { sitting: 7, progress: game.progress() }) }
 
@@ -62,4 +67,92 @@ test "a save is refused if it's cut short anywhere, added to, or has any byte ch
     expect decode(changed) fails :damaged | :not_a_village
     expect decode(whole[..at]) fails :damaged | :not_a_village | :empty
   }
+}
+
+// A forger's view of a save, which has none of the game's rules. `rest` keeps the other fields.
+data Forgery is Bytes { progress: ForgedProgress, rest: bytes.Unknown }
+data ForgedProgress { village: ForgedVillage, beats: Int, marked: Int, rest: bytes.Unknown }
+
+data ForgedVillage {
+  day: Int,
+  phase: Phase,
+  ledger: ForgedLedger,
+  households: List<ForgedHousehold>,
+  almanac: ForgedAlmanac,
+  rest: bytes.Unknown,
+}
+
+data ForgedLedger { coins: List<ForgedCoin>, payment_count: Int }
+data ForgedCoin { first_holder: Holder, holder: Holder, history: List<Payment> }
+data ForgedHousehold { person: Person, rest: bytes.Unknown }
+data ForgedAlmanac { finished_days: List<Figures>, today: Figures }
+
+// A save from the third week, changed like this and given a good checksum.
+fn forged(change: fn(edit ForgedProgress)) -> List<u8> {
+  var game = App.new(1)
+  while game.village.day < 16 { game.step() }
+  genuine = saved(game)
+  var forgery = bytes.try_decode<Forgery>(unsealed(genuine)) else panic("the layout has changed")
+  change(edit forgery.progress)
+  sealed(bytes.encode(forgery))
+}
+
+test "a forgery that changes nothing is accepted" {
+  expect decode(forged((edit _) => {})).progress.village.day == 16
+}
+
+type Fraud =
+  | lose_coin
+  | mint_coin
+  | copy_coin
+  | steal_coin
+  | drop_payment
+  | drop_first_payment
+  | drop_last_payment
+  | change_amount
+  | swap_payments
+  | backdate
+  | postdate
+  | overcount
+
+fn commit(edit books: ForgedLedger, fraud: Fraud) {
+  var coin = copy books.coins[1]
+  last = coin.history.size - 1
+  match fraud {
+    :lose_coin => _ = books.coins.pop()
+    :mint_coin => books.coins.push(coin)
+    :copy_coin => coin = books.coins[0]
+    :steal_coin => coin.holder = coin.history[last].from
+    :drop_payment => _ = coin.history.remove(1)
+    :drop_first_payment => coin.first_holder = coin.history.remove(0).to
+    :drop_last_payment => coin.holder = coin.history.remove(last).from
+    :change_amount => coin.history[0].amount += 1
+    :swap_payments => coin.history.edit_two(0, 1, (a, b) => swap(edit a.number, edit b.number))
+    :backdate => coin.history[0].day = -1
+    :postdate => coin.history[last].day = 17
+    :overcount => books.payment_count = each(books.payment_count + 1, Int.max_value())
+  }
+
+  books.coins[1] = coin
+}
+
+test "a file with a good checksum is refused if its coins have been meddled with" {
+  contents = forged((edit progress) => commit(edit progress.village.ledger, each(Fraud.all)))
+  expect decode(contents) fails :impossible
+}
+
+type Absurdity = late_turn | late_beat | far_day | unknown_coin | lodger | overstocked | boom
+
+test "so is one that couldn't be drawn or played" {
+  contents = forged((edit progress) => match each(Absurdity.all) {
+    :late_turn => progress.village.phase = :trading(7)
+    :late_beat => progress.beats = app.beats_per_turn
+    :far_day => progress.village.day = 1 << 56
+    :unknown_coin => progress.marked = 24
+    :lodger => progress.village.households[0].person = :jo
+    :overstocked => progress.village.almanac.finished_days[15].stocked = 41
+    :boom => progress.village.almanac.today.coins_spent = 1 << 56
+  })
+
+  expect decode(contents) fails :impossible
 }
