@@ -20,8 +20,8 @@ type Beats = Int where 0 <= it < beats_per_turn
 // What's kept of a game from one sitting to the next.
 pub data Progress { village: Village, beats: Beats, pace: Pace, cursor: Pitch, marked: CoinId }
 
-// Time passes only on the market page.
-pub type Page = help | market | coins | almanac | leaving
+// Time passes only on the market page. `leaving_anyway` asks again, when the save has failed.
+pub type Page = help | market | coins | almanac | leaving | leaving_anyway
 
 pub type App {
   pub readonly village: Village,
@@ -36,10 +36,12 @@ pub type App {
   pub readonly marked: CoinId = 0,
   // The coin that's selected on the page of coins.
   pub browsed: CoinId = 0,
-  // Why the last order couldn't be carried out.
+  // Why the last order couldn't be carried out, or how a save went.
   pub readonly notice: Text = "",
   // This tells a notice from an earlier one with the same words.
   pub readonly notices_dismissed: Size = 0,
+  // What went wrong, if the latest save failed.
+  pub readonly save_failure: Text? = none,
 }
   // Only time and the player's orders change the village. Marking and looking don't.
   claim every method except [
@@ -176,6 +178,18 @@ pub fn App.repair(edit self) {
   }
 
   @village.repair(owner) catch refusal { @explain(refusal) }
+}
+
+pub fn App.notify(edit self, notice: Str) { @notice = notice }
+
+pub fn App.record_save(edit self) {
+  if @save_failure.take() is some(failure) and @notice == failure { @dismiss_notice() }
+}
+
+pub fn App.record_failed_save(edit self, reason: Str) {
+  @dismiss_notice()
+  @notice = "Couldn't save: {reason}."
+  @save_failure = @notice
 }
 
 pub fn App.dismiss_notice(edit self) {

@@ -31,10 +31,12 @@ const keys: List<List<(Str, Text)>> = [
   [("1-7", "set the market days"), ("a", "the almanac")],
   [("f", "hold a festival, for {festival_cost}p"), ("space .", "pause, and take one step")],
   [("r", "repair a stall, for 1p or 2p"), ("+ -", "faster and slower")],
+  [("s", "save now, from the market")],
 ]
 
 pub fn show(game: App) {
-  ui.column(height: :fill, gap: 1, padding: (1, 1), () => {
+  ui.label("")  // The smallest window has no room for a blank row at the bottom too.
+  ui.column(height: :fill, gap: 1, padding: (1, 0), () => {
     for paragraph in introduction { ui.text(paragraph) }
     ui.column(() => {
       for row, picture in scene.picture(game, game.village.square.pitch_of(Person.ada)) {

@@ -42,7 +42,7 @@ fn run_on_screen(edit app: App) -> ui.Ending {
     ui.run(
       edit app,
       ui.Options { uses_mouse: false, uses_alt: false },
-      (edit draft, edit provider) => with ui.View = edit provider { view.show(edit draft) },
+      (edit draft, edit provider) => with ui.View = edit provider { view.show(edit draft, none) },
     )
   })
 

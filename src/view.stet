@@ -13,6 +13,7 @@ import ./look { run }
 import ./scene
 import ./sidebar
 import ./village { Village }
+import ./village_file { VillageFile }
 
 const tick = 50ms
 const notice_time = 4s
@@ -20,6 +21,7 @@ const least_columns = 80
 const least_rows = 24
 const sidebar_width = 28
 const widest_scene = 76
+const saved_notice = "Saved."
 
 const page_shortcuts: List<(Char, Page)> = [
   ('c', :coins),
@@ -34,7 +36,8 @@ spec fn was_ordered() -> Bool {
   }
 }
 
-pub fn show(edit game: App) {
+// A game that has no `file` isn't saved.
+pub fn show(edit game: App, file: VillageFile?) {
   // Nothing that's done on another page changes the village.
   claim if old game.page != :market { identical(game.village, old game.village) }
 
@@ -59,21 +62,29 @@ pub fn show(edit game: App) {
 
   // The game ends only at a q, and only if it was already asking whether to leave.
   claim before ui.quit() {
-    old game.page == :leaving and last ui.is_pressed(key, _, _) returned true and key == :char('q')
+    old game.page is :leaving | :leaving_anyway
+      and last ui.is_pressed(key, _, _) returned true
+      and key == :char('q')
+  }
+
+  // A village that's kept is never left unsaved, except by a player who was asked "Leave anyway?".
+  claim before ui.quit() {
+    file is none or old game.page == :leaving_anyway or VillageFile.save returned _
   }
 
   ui.with_size((columns, rows) => {
-    if columns < least_columns or rows < least_rows { return small_window(edit game) }
+    if columns < least_columns or rows < least_rows { return small_window(edit game, file) }
 
     header(game)
     match game.page {
-      :market => market_page(edit game, columns)
+      :market => market_page(edit game, file, columns)
       :help => {
         help_page.show(game)
         key_line([("enter", "go to the market"), ("?", "this page"), ("q", "quit")])
       }
       :almanac => {
         almanac_page.show(game.village, columns)
+        if game.save_failure is some(failure) { ui.label(failure, style: look.alarm) }
         key_line([("↑↓", "scroll"), ("enter", "back to the market")])
       }
       :coins => {
@@ -85,7 +96,7 @@ pub fn show(edit game: App) {
           ("esc", "back"),
         ])
       }
-      :leaving => leaving_page()
+      :leaving | :leaving_anyway => leaving_page(edit game, file)
     }
 
     page_keys(edit game)
@@ -93,9 +104,9 @@ pub fn show(edit game: App) {
 }
 
 // All that a player can do here is leave.
-fn small_window(edit game: App) {
-  if game.page == :leaving {
-    leaving_page()
+fn small_window(edit game: App, file: VillageFile?) {
+  if game.page is :leaving | :leaving_anyway {
+    leaving_page(edit game, file)
     back_keys(edit game)
     return
   }
@@ -109,13 +120,39 @@ fn small_window(edit game: App) {
   }
 }
 
-// A game isn't saved, and q is next to the keys for market days. The lines wrap in a small window.
-fn leaving_page() {
+// It asks first, since q is next to the keys for market days. The lines wrap in a small window.
+fn leaving_page(edit game: App, file: VillageFile?) {
+  will_save = file is not none and game.page == :leaving
   ui.spacer()
-  ui.text("Leave the village? It isn't saved.", align: :center)
+  if game.page == :leaving_anyway and game.save_failure is some(failure) {
+    ui.text("Leave anyway? {failure}", style: look.alarm, align: :center)
+  } else if will_save {
+    ui.text("Leave the village? It will be saved.", align: :center)
+  } else {
+    ui.text("Leave the village? It isn't saved.", align: :center)
+  }
+
   ui.spacer()
   key_line([("q", "leave"), ("esc", "stay")], wraps: true)
-  if ui.is_pressed(:char('q')) { ui.quit() }
+  if ui.is_pressed(:char('q')) {
+    if will_save and not try_to_save(edit game, file) {
+      game.turn_to(:leaving_anyway)
+    } else {
+      ui.quit()
+    }
+  }
+}
+
+// Returns whether the game was saved.
+fn try_to_save(edit game: App, file: VillageFile?) -> Bool {
+  kept = file else return false
+  kept.save(game.progress()) catch trouble {
+    game.record_failed_save(trouble.reason)
+    return false
+  }
+
+  game.record_save()
+  true
 }
 
 fn header(game: App) {
@@ -144,7 +181,7 @@ fn time_of_day(town: Village) -> Text {
   }
 }
 
-fn market_page(edit game: App, columns: Size) {
+fn market_page(edit game: App, file: VillageFile?, columns: Size) {
   ui.row(() => {
     week(game.village)
     ui.spacer()
@@ -172,6 +209,10 @@ fn market_page(edit game: App, columns: Size) {
   clock_keys(edit game)
   stall_keys(edit game)
   steward_keys(edit game)
+  save_key(edit game, file)
+
+  // Only the end of a season can have turned the page so far.
+  if game.page == :almanac { _ = try_to_save(edit game, file) }
 }
 
 // Market days are in brackets, and today is underlined.
@@ -215,7 +256,7 @@ fn news_lines(town: Village) -> List<List<Run>> {
 
 fn status_line(edit game: App) {
   if not game.notice.is_empty() {
-    ui.label(game.notice, style: look.alarm)
+    ui.label(game.notice, style: if game.notice == saved_notice { look.gold } else { look.alarm })
 
     // Each notice has a timer of its own, so that it gets its full time.
     if ui.after("notice {game.notices_dismissed}", notice_time) { game.dismiss_notice() }
@@ -259,6 +300,15 @@ fn steward_keys(edit game: App) {
 
   if ui.is_pressed(:char('f')) { game.book_festival() }
   if ui.is_pressed(:char('r')) { game.repair() }
+}
+
+fn save_key(edit game: App, file: VillageFile?) {
+  if not ui.is_pressed(:char('s')) { return }
+  if file is none {
+    game.notify("This village isn't saved.")
+  } else if try_to_save(edit game, file) {
+    game.notify(saved_notice)
+  }
 }
 
 // A page's own key leads back to the market.

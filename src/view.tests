@@ -1,6 +1,11 @@
 // A Session runs the view with no terminal.
+import io
+import system { FakeDisk }
 import ./folk { Person }
+import ./save
 import ./square { distance }
+
+with Fs, Disk, FileInfo, FileControl = FakeDisk.new()
 
 const up = "\x1b[A"
 const down = "\x1b[B"
@@ -8,7 +13,7 @@ const right = "\x1b[C"
 const left = "\x1b[D"
 
 // In the village of seed 1, the cursor starts on Ada, with the well on her left and Dov above her.
-type Player { game: App, session: ui.Session }
+type Player { game: App, session: ui.Session, file: VillageFile? = none }
 
 fn Player.new(size: (Int, Int) = (80, 24), seed: Int = 1) -> Player {
   var player = Player { game: App.new(seed), session: ui.Session.new(size) }
@@ -18,7 +23,8 @@ fn Player.new(size: (Int, Int) = (80, 24), seed: Int = 1) -> Player {
 
 fn Player.screen(edit self) -> Text {
   edit game = @game
-  @session.render((edit provider) => with ui.View = edit provider { show(edit game) }).text()
+  file = @file
+  @session.render((edit provider) => with ui.View = edit provider { show(edit game, file) }).text()
 }
 
 // Returns the screen after these keys.
@@ -361,7 +367,7 @@ test "the help fits the smallest window" {
   var player = Player.new()
   screen = player.press("?")
   expect screen.contains("The baker needs eggs") and screen.contains("faster and slower")
-  expect not screen.contains("…")
+  expect screen.contains("s       save now") and not screen.contains("…")
 }
 
 test "q asks before it quits" {
@@ -502,4 +508,84 @@ test "marking and browsing don't change what happens" {
   (watched, meddled) = (watcher.game.village.ledger, meddler.game.village.ledger)
   expect watched.payment_count > 0 and watched.coins == meddled.coins
   expect future(watcher.game.village) == future(meddler.game.village)
+}
+
+// A paused game that's kept in the file v, and hasn't been saved yet.
+fn kept_game() -> Player {
+  var player = Player.new()
+  player.file = village_file.open("v", must_be_new: true).0
+  _ = player.press(" ")
+  player
+}
+
+fn saved_moment() -> (Size, village.Phase) {
+  town = save.decode(io.read("v")).progress.village
+  (town.day, town.phase)
+}
+
+const disk_is_full = "Couldn't save: the disk is full."
+
+test "s saves in the middle of a market, and leaves a stall in the player's hands" {
+  var player = kept_game()
+  expect player.press("....\r{up}s").contains("Saved.")
+  expect saved_moment() == (1, :trading(1)) and player.game.carried == :ada
+}
+
+test "s saves only on the market page" {
+  var player = kept_game()
+  _ = player.press(each("c", "a", "?", "q") + "s")
+  expect not io.exists("v")
+}
+
+test "s says so if the village isn't kept" {
+  var player = Player.new()
+  expect player.press("s").contains("This village isn't saved.")
+}
+
+test "a season's end is saved, whether a key or the clock brings it" {
+  var player = kept_game()
+  _ = player.press(".".repeat(111))
+  expect not io.exists("v")
+  _ = player.press(each(".", " "))
+  player.wait(1s)
+  expect saved_moment() == (28, :working)
+}
+
+test "a failure stays on the almanac until a save works, and the game goes on" {
+  var player = kept_game()
+  Fs.free_bytes = 0
+  _ = player.press(".".repeat(112))
+  player.wait(5s)
+  expect player.screen().contains("Seasons") and player.screen().contains(disk_is_full)
+  expect player.press("\r.").contains("Mon 1 Summer, year 1  nightfall")
+  expect player.press("s").contains(disk_is_full)
+  Fs.free_bytes = 1_000_000
+  expect player.press("s").contains("Saved.") and not player.press("a").contains("Couldn't")
+}
+
+test "a second q that can't save asks again, at any size" {
+  var player = kept_game()
+  Fs.free_bytes = 0
+  player.session.resize(each((80, 24), (60, 20), (20, 4), (12, 8)))
+  for (key, expected) in [
+    ("q", "Leave the village? It will be saved."),
+    ("q", "Leave anyway? {disk_is_full}"),
+    (each("\x1bq", "\rq"), "Leave the village? It will be saved."),
+    ("q", "Leave anyway? {disk_is_full}"),
+  ] {
+    expect player.press(key).words().list().join(" ").contains("{expected} q leave esc stay")
+    expect not player.session.has_quit()
+  }
+
+  _ = player.press("q")
+  expect player.session.has_quit() and not io.exists("v")
+}
+
+test "a player who stays and makes room can then save and leave" {
+  var player = kept_game()
+  Fs.free_bytes = 0
+  _ = player.press(".qq\x1b")
+  Fs.free_bytes = 1_000_000
+  _ = player.press("qq")
+  expect player.session.has_quit() and saved_moment() == (0, :resting)
 }
