@@ -1,9 +1,12 @@
-// follow-one-coin [--seed N]
+// follow-one-coin [--seed N] [--village FILE]
 //
 // Runs the village on the terminal until the player quits.
 import cli
 import io
 import screen_io { ScreenIo }
+import settings
+import shlex
+import system
 import terminal
 import extra/term_ui as ui
 import ./app { App }
@@ -11,6 +14,7 @@ import ./ledger { Coin, Ledger }
 import ./stall { Stall }
 import ./view
 import ./village { Village }
+import ./village_file { VillageFile }
 
 // Anywhere in the program, coins move only in these four ways.
 claim never uses Coin.hand_over except [Ledger.pay]
@@ -26,24 +30,32 @@ claim never uses Ledger.pay except [
 claim never uses Village.sell except [Village.take_turn]
 claim never uses Stall.miss_sale except [Village.take_turn]
 
+// The only changes to the disk are a lock and a save.
+claim never uses files except [files.read, io.lock, VillageFile.save]
+
 // Tend a village market with very few coins, and follow one on its travels.
 data Options {
-  seed: u32?,  // start in the same village as an earlier game
+  seed: u32?,          // start a new village from this seed, which is saved only with --village
+  village: cli.File?,  // keep the village in FILE, instead of .follow-one-coin in HOME
 }
 
-Options is cli.Cli { seed as "--seed N" }
+Options is cli.Cli { seed as "--seed N", village as "--village FILE" }
 
 // How long the program has to finish after a signal such as SIGTERM.
 const time_to_stop = 5s
 
 // Takes over the terminal, runs the view until it ends, and then puts the terminal back.
-fn run_on_screen(edit app: App) -> ui.Ending {
+fn run_on_screen(edit app: App, file: VillageFile?) -> ui.Ending {
   (ending, received) = terminal.full_screen(time_to_stop, screen => with ScreenIo = screen.io() {
-    ui.run(
+    how = ui.run(
       edit app,
       ui.Options { uses_mouse: false, uses_alt: false },
-      (edit draft, edit provider) => with ui.View = edit provider { view.show(edit draft, none) },
+      (edit draft, edit provider) => with ui.View = edit provider { view.show(edit draft, file) },
     )
+
+    // This comes before the terminal is put back, so that a second Ctrl-C can't cut it off.
+    if how == :interrupted { _ = as_cleanup(() => view.try_to_save(edit app, file)) }
+    how
   })
 
   // If a signal stopped the program, it exits by that signal once main has returned.
@@ -51,19 +63,62 @@ fn run_on_screen(edit app: App) -> ui.Ending {
   ending
 }
 
-fn main() -> u8 {
-  options = cli.read<Options>("follow-one-coin") catch e { return cli.report(e) }
-  seed: Int = options.seed else Random.below(100_000)
-  var app = App.new(seed)
-  ending = run_on_screen(edit app) catch e {
+// Returns the exit status. `farewell` is printed if the player quits and all is well.
+fn play(take app: App, file: VillageFile?, farewell: Str) -> u8 {
+  ending = run_on_screen(edit app, file) catch e {
     return io.report(1, "follow-one-coin: can't use the terminal: {e}")
   }
 
+  if file is some(kept) and app.save_failure is some(failure) { complain(kept.path, failure) }
   match ending {
+    :quit if app.save_failure is not none => 1
     :quit => {
-      Console.print("To start this village again, use --seed {seed}.")
+      Console.print(farewell)
       0
     }
     :interrupted => 130  // as a shell reports Ctrl-C
   }
+}
+
+fn play_kept(path: Path, seed: u32?, farewell: Str) -> u8 {
+  (app, file) = resume_or_start(path, seed) catch trouble {
+    complain(path, trouble.reason)
+    return 1
+  }
+
+  play(app, take file, farewell)
+}
+
+fn resume_or_start(path: Path, seed: u32?) -> (App, VillageFile) {
+  (file, found) = village_file.open(path, must_be_new: seed is not none)
+  if found is some(progress) { return (App.resume(progress), file) }
+  app = App.new(seed else Random.below(100_000))
+
+  // With no terminal the game is about to fail, and shouldn't leave a village behind.
+  if Terminal.is_terminal(:input) and Terminal.is_terminal(:output) { file.save(app.progress()) }
+  (app, file)
+}
+
+fn complain(path: Path, problem: Str) {
+  Log.line("follow-one-coin: {path.display()}: {system.unquoted_line(problem)}")
+}
+
+fn main() -> u8 {
+  options = cli.read<Options>("follow-one-coin") catch e { return cli.report(e) }
+  if options.village is some(chosen) {
+    farewell = "To come back to this village, use --village {shlex.quote(chosen.text())}"
+    return play_kept(chosen.path(), options.seed, farewell)
+  }
+
+  if options.seed is some(seed) {
+    return play(App.new(seed), none, "To start this village again, use --seed {seed}.")
+  }
+
+  // An empty HOME is invalid, and names no folder either.
+  path = (settings.path("HOME/.follow-one-coin") catch _ { none }) else return io.report(
+    1,
+    "follow-one-coin: HOME names no folder for .follow-one-coin, so use --village FILE",
+  )
+
+  play_kept(path, none, "To come back to this village, start the game with no options.")
 }

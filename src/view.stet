@@ -144,7 +144,7 @@ fn leaving_page(edit game: App, file: VillageFile?) {
 }
 
 // Returns whether the game was saved.
-fn try_to_save(edit game: App, file: VillageFile?) -> Bool {
+pub fn try_to_save(edit game: App, file: VillageFile?) -> Bool {
   kept = file else return false
   kept.save(game.progress()) catch trouble {
     game.record_failed_save(trouble.reason)
