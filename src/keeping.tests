@@ -144,3 +144,150 @@ test "a new village is refused if it can't be saved, and isn't made with no term
     expect read_file_bytes("v") is none
   })
 }
+
+// Takes these steps, and if `is_restless`, leaves and comes back after each.
+fn go_on(edit game: HostProcess, count: Size, is_restless: Bool) {
+  for _ in 0..count {
+    game.type_text(".")
+    if not is_restless { continue }
+    game.type_text("qq")
+    expect game.wait_for_exit(1s) == 0
+    game = launch("--village v")
+  }
+
+  wait(1s)
+}
+
+test "SIGTERM keeps the orders and the mark, and stopping at every step changes nothing"
+    with scenarios {
+  set_time_limit(120s)
+  at_home(() => {
+    first = begin(1)
+    _ = press(first, "fm4")
+    first.signal(:term)
+    expect first.wait_for_exit(1s) == 143
+
+    var game = launch("--village v")
+    expect_all(screen(game), ["◆ The Lucky Penny", "With Ada", "4[Thu]"])
+    expect press(game, "\x1b[D").contains("The toll box  0p")
+
+    is_restless = each(false, true)
+    go_on(edit game, 3, is_restless)
+    expect screen(game).contains("festival ··········")
+    go_on(edit game, 141, is_restless)
+
+    // This ends on the almanac, whether or not it's open already.
+    almanac = press(game, "\x1ba")
+    expect_all(almanac, ["Spring, year 1   ★★☆    steady       73% stocked", " 239 sales"])
+    expect almanac.contains("The busiest coin is the Smooth Penny, with 19 sales.")
+  })
+}
+
+test "a village opens once at a time, and after a crash at its season's start, unless it's damaged"
+    with scenarios {
+  at_home(() => {
+    first = begin(1)
+    expect press(first, steps(112)).contains("Seasons")
+    expect_refusal("--village", "v", "it's already open in another game")
+    _ = press(first, "\r" + steps(5))
+    first.signal(:kill)
+
+    game = launch("--village v")
+    expect_all(screen(game), ["Mon 1 Summer, year 1  at work", "◆ The Bent Penny"])
+    expect_all(screen(game), ["In the toll box, 20 days", "Has paid in 4 sales"])
+    expect_all(press(game, "a"), ["Spring, year 1   ☆☆☆    frozen       47% stocked", " 183 sales"])
+    _ = press(game, "qq")
+
+    expect_refusal("--seed 2 --village", "v", "it already exists, and --seed starts a new village")
+    whole = read_file_bytes("v") else panic("it wasn't saved")
+    var changed = copy whole
+    changed[whole.size / 2] ^= 1
+    for (contents, reason) in [
+      (whole[..whole.size - 10], "it's damaged or cut short"),
+      (changed[..], "it's damaged or cut short"),
+      ("".bytes, "it's empty"),
+      ("hello".bytes, "it isn't a village"),
+    ] {
+      write_file("copy", contents)
+      expect_refusal("--village", "copy", reason)
+    }
+
+    expect_refusal("--village", "d", "it's a folder")
+    main_host().edit_disk(disk => disk.denied = ["v"])
+    expect_refusal("--village", "v", "access is denied")
+  })
+}
+
+type Exit = leave_anyway | ctrl_c | sigterm
+
+test "however a game ends on a full disk, it says so, and the earlier save is kept" with scenarios {
+  at_home(() => {
+    first = begin(1, "d/v")
+    expect press(first, steps(4) + "s").contains("Saved.")
+    _ = press(first, steps(2))
+    set_disk_fault(:full)
+    expect press(first, "s").contains("Couldn't save: the disk is full.")
+    expect press(first, "qq").contains("Leave anyway?")
+    expect press(first, "\x1b").contains("toll box")
+    status = match each(Exit.all) {
+      :leave_anyway => {
+        first.type_text("qqq")
+        1
+      }
+      :ctrl_c => {
+        first.type_text("\x03")
+        130
+      }
+      :sigterm => {
+        first.signal(:term)
+        143
+      }
+    }
+
+    expect first.wait_for_exit(1s) == status
+    expect screen(first).trim() == "follow-one-coin: d/v: Couldn't save: the disk is full."
+
+    set_disk_fault(:ok)
+    expect_all(press(launch("--village d/v"), way_to(:gus, 1)), [
+      "market ▪·····", "Sold 1, missed 0",
+    ])
+  })
+}
+
+test "a signal or a rival that comes in the middle of a save loses nothing" with scenarios {
+  at_home(() => {
+    first = begin(1)
+    set_disk_fault(:slow(200ms))
+    first.type_text(steps(4) + "s")
+    wait(each(100ms, 300ms))
+    rival = start_command("--village v", has_terminal: true)
+    first.signal(each(:term, :hup))
+    expect rival.wait_for_exit(5s) == 1 and screen(rival).contains("already open")
+    expect first.wait_for_exit(5s) is 143 | 129 and screen(first).trim() == ""
+    expect screen(launch("--village v")).contains("market ▪·····")
+  })
+}
+
+test "of three games that start at once, just one gets the village" with scenarios {
+  at_home(() => {
+    if each(false, true) { _ = press(begin(1), "qq") }
+    games = List.filled_by(3, _ => start_command("--village v", has_terminal: true))
+    wait(1s)
+    expect games.count(game => game.exit_code() is none) == 1
+    expect games.count(game => screen(game).contains("already open")) == 2
+  })
+}
+
+test "every page comes back as it was, with shoppers partway along the lanes" with scenarios {
+  at_home(() => {
+    first = begin(6)
+    _ = press(first, steps(70) + "m-f{way_to(:hal, 6)}")
+    while not press(first, ".").contains("festival ▪▪·") {}
+    _ = press(first, " ")
+    pages = [" ", "c", "a"].map(key => press(first, key))
+    _ = press(first, "qq")
+    game = launch("--village v")
+    expect ["", "c", "a"].map(key => press(game, key)) == pages
+    expect press(game, "\r ").contains("▸ slow")
+  })
+}
