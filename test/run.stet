@@ -23,6 +23,8 @@ fn main() {
     rows: 24,
     columns: 80,
     input_permit: exec.any_input(),
+    // Otherwise it would play the village of whoever runs the tests.
+    settings: [exec.EnvVar { name: "HOME", value: "." }],
   }
 
   // To pass arguments, write "{program} ARG" in place of `program`.
