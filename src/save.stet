@@ -59,3 +59,26 @@ pub fn unseals(body: [u8]) -> Bool {
   contents = sealed(body)
   unsealed(contents) == body
 }
+
+// A save with any one byte changed is refused.
+pub fn refuses_a_changed_byte(body: [u8], at: Size, byte: u8) -> Bool {
+  claim result
+
+  whole = sealed(body)
+  if at >= whole.size or whole[at] == byte { return true }
+  var contents = copy whole
+  contents[at] = byte
+  spec end = whole.size - checksum_size
+  prove if at < end {
+    crc.crc32_of(0, contents[..end]) != crc.crc32_of(0, whole[..end])
+  } by {
+    crc.crc32_shows_change(0, whole[..end], at, byte)
+    prove contents[..end] == whole[..end].with_item_at(at, byte)
+  }
+
+  _ = unsealed(contents) catch _ { return true }
+  false
+}
+
+// Villages that are already saved depend on this layout.
+expect sealed("a") == concat(["Follow One Coin\na", u32(0x202d3dd9).le_bytes()])

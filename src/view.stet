@@ -145,6 +145,9 @@ fn leaving_page(edit game: App, file: VillageFile?) {
 
 // Returns whether the game was saved.
 pub fn try_to_save(edit game: App, file: VillageFile?) -> Bool {
+  claim before VillageFile.save(_, progress) { identical(progress, (old game).progress()) }
+  claim result == (VillageFile.save returned _)
+
   kept = file else return false
   kept.save(game.progress()) catch trouble {
     game.record_failed_save(trouble.reason)

@@ -11,6 +11,7 @@ const time_to_wait = 1s
 pub data Trouble { reason: Text }
 
 const already_open = Trouble { reason: "it's already open in another game" }
+const changed = Trouble { reason: "something else has changed its file" }
 
 pub type VillageFile {
   pub readonly path: Path,
@@ -60,12 +61,11 @@ fn lock_beside(path: Path) -> io.Lock { io.lock("{file_details.resolve_link(path
 
 // Whatever happens, the file holds either the whole of this save or what it held before.
 pub fn VillageFile.save(self, take progress: Progress) {
+  claim never uses files except [io.update]
+
   contents = save.encode(Save { sitting: @sitting, progress })
   io.update(@path, wait: time_to_wait, present => {
-    if present is some(other) and not @is_earlier_save(other) {
-      fail Trouble { reason: "something else has changed its file" }
-    }
-
+    @check_replaceable(present)
     copy contents
   }) catch io.Error(e) {
     fail trouble(e)
@@ -73,9 +73,17 @@ pub fn VillageFile.save(self, take progress: Progress) {
 }
 
 // This doesn't go by which saves succeeded, since one that's cut off may have been written anyway.
-fn VillageFile.is_earlier_save(self, contents: [u8]) -> Bool {
-  if @found is some(found) and contents == found { return true }
-  (save.decode(contents) catch _ { return false }).sitting == @sitting
+fn VillageFile.check_replaceable(self, present: [u8]?) {
+  // All that may be replaced is what this game opened, or a whole save from this same sitting.
+  claim if succeeds and present is some(held) {
+    (@found is some(opened) and held == opened) or any save.decode(decoded) returned earlier {
+      decoded == held and earlier.sitting == @sitting
+    }
+  }
+
+  contents = present else return
+  if @found is some(found) and contents == found { return }
+  if (save.decode(contents) catch _ { fail changed }).sitting != @sitting { fail changed }
 }
 
 fn trouble(failure: io.Error) -> Trouble { Trouble { reason: "{failure.reason}" } }
