@@ -73,7 +73,6 @@ pub fn refuses_a_changed_byte(body: [u8], at: Size, byte: u8) -> Bool {
     crc.crc32_of(0, contents[..end]) != crc.crc32_of(0, whole[..end])
   } by {
     crc.crc32_shows_change(0, whole[..end], at, byte)
-    prove contents[..end] == whole[..end].with_item_at(at, byte)
   }
 
   _ = unsealed(contents) catch _ { return true }
