@@ -5,11 +5,13 @@ their own prices, and hoard when they're nervous, so full shelves can stand besi
 You arrange the stalls, choose the market days, and spend a small toll on festivals and repairs.
 Mark any coin to follow its travels, and to see how much trade it made possible.
 
-    stet release          # builds out/main
-    out/main              # a new village
-    out/main --seed 1     # the same village every time
+    stet release                     # builds out/main
+    out/main                         # your village, or a new one the first time
+    out/main --village FILE          # the same, but kept in FILE
+    out/main --seed 1 --village FILE # starts seed 1 in FILE, which mustn't exist yet
+    out/main --seed 1                # the same village every time, and never saved
 
-It needs a UTF-8 terminal of at least 80 by 24. It opens on a page that explains the screen.
+It needs a UTF-8 terminal of at least 80 by 24. A new village opens on a page of help.
 
 | Key | Does |
 |-|-|
@@ -20,11 +22,23 @@ It needs a UTF-8 terminal of at least 80 by 24. It opens on a page that explains
 | m | Mark a coin in the selected purse |
 | c, a, ? | Every coin and its history, the almanac, help |
 | Space, `.`, +, - | Pause, take one step, faster, slower |
-| q, twice | Quit. A game isn't saved |
+| s | Save now, from the market page |
+| q, twice | Save and quit |
 
 Each season earns up to three stars, for how well the cupboards were stocked. Left alone, the market
 freezes within a year. To start, try a third market day, move the stalls close together, and don't
 let coins lie in the toll box.
+
+## Keeping a village
+Your village is kept in `.follow-one-coin` in the folder that HOME names, unless you choose a file.
+It's saved at each season's end, when you press `s`, and when you leave, whether by q, Ctrl-C, SIGTERM
+or closing the terminal. It comes back paused, just as you left it. A crash loses only what came after
+the last save. A file that's damaged, or open in another game, is refused and left as it is.
+
+**To start afresh,** leave the game, and remove or rename that file. Or name a new one with `--village`.
+
+An empty file, with `.lock` added to the name, stays beside each village. It never needs removing,
+even after a crash, and removing it during a game would let a second game in.
 
 ## What's proved
 The numbers are those of the rules in NOTES.md.
@@ -91,6 +105,27 @@ The numbers are those of the rules in NOTES.md.
 **Leaving (11)**
 - At any size, q ends the game only if it was already on the page that asks whether to leave. That
   the question can be seen there, and that a second q does leave, are only tested.
+- q leaves a village that's kept only once a save has succeeded, or from "Leave anyway?".
+
+**Saving and coming back (13, 14)**
+- What's handed over to be saved is the game in play, and saving doesn't change the village. Resuming
+  from that gives the very same village, luck included, with the same marked coin, pitch and pace,
+  paused on the market with nothing carried. That it survives the trip through bytes is only tested.
+- A save with any one byte changed fails the test of its heading and checksum, and an intact one passes.
+- The check before a save lets through only a missing file, the very bytes that this game opened, or a
+  whole save with the random number that it drew on opening. That every save makes that check is only
+  tested.
+- The program changes the disk only by taking a lock and by saving.
+
+### A resumed village
+- **Proved.** The rules above hold for all that happens after it opens, however its file was made.
+- **Checked each time it opens.** There are 24 coins, each with one holder and an unbroken history from
+  its proper first holder, and it's proved that no file is accepted otherwise. Payments are in order,
+  and each is remembered alike by as many coins as it moved. Prices, stocks, cupboards, nerves, wear and
+  the market's turn are in range, each stall has its own pitch, and the almanac has every day.
+- **Taken on trust.** That its past was really played: that those payments were for real sales, tolls
+  and orders, and that its prices, tallies, notes, news, figures and luck came about by the rules. The
+  checksum catches accidents, but not a careful forger.
 
 ### Where the proofs stop
 - They take a key or a tick as the terminal library reports it, and say nothing of what's drawn.
@@ -108,8 +143,13 @@ The numbers are those of the rules in NOTES.md.
   a tended market flourishes, that a neglected one freezes, and that at least 34 villages of 40
   freeze without festivals and then thaw with them.
 - The screens, and that each key does its job.
+- That a game which keeps stopping plays out as one that never does, and when saves are made.
+- That a full disk, a signal or a power cut leaves a whole save, and that a second game is kept out.
+  Both rest on the system's renames and locks.
+- That a village of 100 years saves and opens in under a second each, by slow/century.sh.
 
 ## What's checked at run time
 In the ledger, the village, its stalls, households and shoppers, every index and range is proved.
 What's still checked there is that a count, such as the day, doesn't overflow, and that the village
-has people and woodcutters. The square, the almanac, the controls and the drawing keep other checks.
+has people and woodcutters. The square, the almanac, the controls, the drawing and the reading of saves
+keep other checks.
