@@ -1,8 +1,10 @@
 # Notes
 
 ## Open questions
-- Should a new game start paused? "New games are paused before their first step" is read as how the
-  ticket's cases are played. A new village still runs as soon as its help is closed.
+- When a festival is called off, what of a musician whose purse is empty, or all hoarded? The ticket
+  has each pay 1p back, but rule 3 forbids that. So they pay nothing and owe nothing, and the news
+  gives what the box really got, even 0p. With `--seed 1`, 25 steps, f and x get 3p back, as Hal hoards
+  his fee. Should a refund come out of a hoard, as the toll may?
 
 ## What must always hold
 1. Every coin has exactly one holder, and no coin is ever made or lost.
@@ -23,8 +25,11 @@
 13. Saving, leaving and coming back never change what happens: given the same orders at the same
     steps, the village goes on exactly as if I'd never stopped.
 14. A saved village is only ever replaced by a whole, later save of that same village.
+15. Until it opens, a festival can be called off, and then it's never held.
+16. Only that festival's musicians pay anything back, and none pays more than their fee.
 
 ## Other rules that a player would notice
+- A new village runs as soon as its help is closed.
 - Play is endless, and each season ends with a report.
 - The trades form a ring: bakers need eggs, egg sellers baskets, weavers wood, woodcutters ale, and
   brewers bread. Lacking that supply halves their work, and so does a market day.
@@ -49,11 +54,18 @@
 - The uneasy hoard one coin, the nervous two and the frightened four. A hoard is the coins that have
   been held longest, and the rest are spent in the order that they arrived.
 - The toll is one coin from the fullest purse after each market, and may come out of a hoard. It isn't
-  taken while the box holds eight coins.
+  taken while the box holds eight coins or more.
 - The trade that a coin made possible is the sales that it paid in, and among those, the ones that it
   clinched, where the buyer had no coin to spare.
 - A festival pays the four poorest villagers 1p each at once. The next day is a market of ten turns,
   whatever the market days are. It starts with everyone calm, or at worst uneasy.
+- `x` on the market page calls a festival off, even on its own morning. Its musicians pay 1p each back
+  at once, in the order that the news named them, with the coin that they'd spend next, if they have
+  one. That's a "refund", which isn't a sale, and may take the box past eight coins.
+- The day of a festival that's called off is an ordinary one, and nobody is cheered or upset. Another
+  can be booked at once, and hires afresh.
+- From a festival's opening through that day's nightfall, `x` is refused as too late. It's also refused
+  with none booked, and a refusal changes nothing.
 - A shelf keeps seven items, a leaky one four and a wrecked one just one. A repair costs 1p, or 2p
   for a wreck, and the poorer woodcutter is paid for it.
 - Moving a stall is free, even during a market. A change of market days leaves an open market alone.
