@@ -39,7 +39,8 @@ pub fn decode(contents: [u8]) -> Save {
     }
   }
 
-  save = bytes.try_decode<Save>(unsealed(contents)) else fail Flaw.impossible
+  var save = bytes.try_decode<Save>(unsealed(contents)) else fail Flaw.impossible
+  save.progress.village.recall_musicians()
   if not audit.passes(save.progress.village) { fail Flaw.impossible }
   save
 }

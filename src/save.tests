@@ -49,6 +49,17 @@ test "a game that's left after everything that the player does goes on as if it 
   }
 }
 
+// The last release whose villages didn't list their musicians saved this: seed 1, f, 60 steps, f.
+const booked_v1: [u8] = embed "golden/booked_v1.village"
+
+test "an older save, with its second festival booked, opens as the same game played today" {
+  var game = App.new(1)
+  for act in [Act.celebrate, :wait(30), :wait(30), :celebrate] { perform(edit game, act) }
+  resumed = App.resume(decode(booked_v1).progress)
+  expect resumed.village.is_festival_ahead() and resumed.village.musicians == game.village.musicians
+  expect saved(resumed) == saved(game)
+}
+
 fn first_market() -> App {
   var game = App.new(1)
   perform(edit game, :wait(5))
@@ -79,6 +90,8 @@ data ForgedVillage {
   ledger: ForgedLedger,
   households: List<ForgedHousehold>,
   almanac: ForgedAlmanac,
+  festival_day: Int?,
+  musicians: List<Person>,
   rest: bytes.Unknown,
 }
 
@@ -155,4 +168,21 @@ test "so is one that couldn't be drawn or played" {
   })
 
   expect decode(contents) fails :impossible
+}
+
+fn opens_with_a_booking_of(musicians: [Person]) -> Bool {
+  contents = forged((edit progress) => {
+    progress.village.festival_day = 17
+    progress.village.musicians = musicians
+  })
+
+  _ = decode(contents) catch _ { return false }
+  true
+}
+
+test opens_with_a_booking_of {
+  [:ada, :bram, :cleo, :dov]      => true
+  [:ada, :bram, :cleo, :ada]      => false
+  [:ada, :bram, :cleo, :dov, :jo] => false
+  []                              => false
 }

@@ -55,6 +55,9 @@ spec fn gain(before: Village, after: Village, person: Person) -> Int {
   after.coins(person) - before.coins(person)
 }
 
+// What they were paid at the latest booking.
+spec fn Village.fee(self, person: Person) -> Int { @musicians.count(hired => hired == person) }
+
 spec fn is_kept_or_paid_for_music(before: Coin, after: Coin, day: Int) -> Bool {
   if after.holder == before.holder { return after.history.value == before.history.value }
   payment = after.history.last() else return false
@@ -89,6 +92,12 @@ pub fn Village.book_festival(edit self) {
     }
   }
 
+  // The musicians are just those who were paid, and the news names them.
+  claim if succeeds {
+    @news.last()?.event == Event.festival_booked(@musicians)
+      and every person: Person { gain(old self, self, person) == @fee(person) }
+  }
+
   // A coin moves only from the box, and remembers that it paid for a festival.
   claim every id in 0..coin_count {
     is_kept_or_paid_for_music((old @ledger).coins[id], @ledger.coins[id], @day)
@@ -114,13 +123,28 @@ pub fn Village.book_festival(edit self) {
   proof ledger.coins_add_up(old @ledger)
   proof ledger.coins_add_up(@ledger)
   @festival_day = @day + 1
+  @musicians = hired
   @announce(:festival_booked(hired))
+}
+
+// Older saves name the musicians only in the news. A day has too little of that to push a booking
+// out before its festival opens.
+pub fn Village.recall_musicians(edit self) {
+  if not @musicians.is_empty() { return }
+  for item in @news {
+    if item.event is :festival_booked(hired) { @musicians = hired }
+  }
 }
 
 // This stays true until the festival's day is over.
 pub fn Village.is_festival_booked(self) -> Bool { @festival_day is some(day) and day >= @day }
 
 pub fn Village.is_festival(self) -> Bool { @festival_day == @day }
+
+// One is booked, and hasn't opened yet.
+pub fn Village.is_festival_ahead(self) -> Bool {
+  @is_festival_booked() and (not @is_festival() or @phase == :working)
+}
 
 fn Village.celebrate(edit self) {
   for edit home in @households { home.reassure(festival_cheer) }

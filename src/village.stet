@@ -32,6 +32,8 @@ pub type Village {
   pub readonly almanac: Almanac = Almanac.new(),
   // The latest news, with the newest last.
   pub readonly news: List<News> = [],
+  // Who was hired at the latest booking, in the order that the news named them.
+  pub readonly musicians: List<Person> = [],
   market_days: [Bool; week_days] = [false, true, false, false, false, true, false],
   festival_day: Int? = none,
   stalls: [Stall; person_count],
@@ -43,6 +45,10 @@ pub type Village {
   claim every i in 0..person_count { Int(@shoppers[i].person) == i }
   // Only a festival or a repair spends the toll.
   claim every pub method except [book_festival, repair] { @toll() >= (old self).toll() }
+  // Only another booking replaces the musicians.
+  claim every pub method except [book_festival] {
+    (old @musicians).is_empty() or @musicians == old @musicians
+  }
   // No coin ever forgets a payment, or where it began.
   claim every pub method { ledger.keeps_histories(old @ledger, @ledger) }
   // The player's orders change no price, stock or tally, and nobody's household or notes.
