@@ -201,6 +201,8 @@ fn App.explain(edit self, refusal: Refusal) {
   @notice = match refusal {
     :costs(price) => "That costs {price}p, and the toll box holds {@village.toll()}p."
     :already_booked => "One festival at a time. The musicians are busy."
+    :none_booked => "No festival is booked."
+    :too_late => "Too late to call it off."
     :nothing_to_repair => "That stall is sound."
   }
 }

@@ -16,13 +16,14 @@ import ./view
 import ./village { Village }
 import ./village_file { VillageFile }
 
-// Anywhere in the program, coins move only in these four ways.
+// Anywhere in the program, coins move only in these five ways.
 claim never uses Coin.hand_over except [Ledger.pay]
 
 claim never uses Ledger.pay except [
   Village.sell,
   Village.collect_toll,
   Village.book_festival,
+  Village.call_off_festival,
   Village.repair,
 ]
 

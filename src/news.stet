@@ -9,6 +9,7 @@ pub type Event =
   | repaired(owner: Person, carpenter: Person)
   | festival_booked(musicians: List<Person>)
   | festival
+  | festival_called_off(refunded: Size)
 
 pub data News { day: Size, event: Event }
 
@@ -22,6 +23,8 @@ pub fn Event.headline(self) -> Text {
     :festival_booked(musicians) => "Hired to play tomorrow, for a coin each: "
       + "{musicians.map(person => person.title).join(", ")}."
     :festival => "Festival! Worries lift, and the stalls stay open late."
+    :festival_called_off(refunded) =>
+      "The festival is called off. The toll box gets {refunded}p back."
   }
 }
 

@@ -1,7 +1,7 @@
 // The toll, and the two things that the player can spend it on.
 part of village
 
-// No toll is taken while the box holds this many coins.
+// No toll is taken while the box holds this many coins, or more after refunds.
 pub const toll_box_room = 8
 
 // Each of this many villagers earns one coin for playing at a festival.
@@ -10,7 +10,7 @@ pub const festival_cost = 4
 const festival_cheer = 5
 const festival_extra_turns = 4
 
-pub type Refusal = costs(Size) | already_booked | nothing_to_repair
+pub type Refusal = costs(Size) | already_booked | none_booked | too_late | nothing_to_repair
 
 pub fn Village.toll(self) -> Size { @ledger.balance(:toll_box) }
 
@@ -127,6 +127,23 @@ pub fn Village.book_festival(edit self) {
   @announce(:festival_booked(hired))
 }
 
+pub fn Village.call_off_festival(edit self) {
+  if not @is_festival_booked() { fail Refusal.none_booked }
+  if not @is_festival_ahead() { fail Refusal.too_late }
+  toll_before = @toll()
+  for musician in copy @musicians { @take_refund(musician) }
+  @festival_day = none
+  @announce(:festival_called_off(@toll() - toll_before))
+}
+
+// Nobody spends a coin that they don't have or are hoarding, so such a musician is let off.
+fn Village.take_refund(edit self, musician: Person) {
+  hoard = @household(musician).mood().hoard
+  if @coins(musician) > hoard {
+    @ledger.pay(@day, :villager(musician), :toll_box, 1, :refund, hoard)
+  }
+}
+
 // Older saves name the musicians only in the news. A day has too little of that to push a booking
 // out before its festival opens.
 pub fn Village.recall_musicians(edit self) {
@@ -136,7 +153,7 @@ pub fn Village.recall_musicians(edit self) {
   }
 }
 
-// This stays true until the festival's day is over.
+// This stays true until the festival's day is over, unless it's called off.
 pub fn Village.is_festival_booked(self) -> Bool { @festival_day is some(day) and day >= @day }
 
 pub fn Village.is_festival(self) -> Bool { @festival_day == @day }

@@ -45,6 +45,7 @@ pub fn purpose(payment: Payment) -> Str {
     :toll => "toll"
     :festival => "music"
     :repair => "repairs"
+    :refund => "refund"
   }
 }
 

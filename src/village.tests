@@ -240,6 +240,46 @@ test "a festival takes as much time from work as a market, and no other is booke
   expect village.book_festival() fails :already_booked
 }
 
+fn Village.refunders(self) -> List<Holder> {
+  @coin_moves().filter(payment => payment.reason == :refund).map(payment => payment.from)
+}
+
+test "musicians pay back in the order that they were named, and only the coins and news show it" {
+  var village = Village.new(1)
+  village.book_festival()
+  before = copy village
+  village.call_off_festival()
+  expect village.refunders()
+    == [:villager(:ivy), :villager(:dov), :villager(:bram), :villager(:edie)]
+  expect village.news.last()?.event == Event.festival_called_off(4)
+  undone = Village { ..village, ledger: before.ledger, news: before.news, festival_day: 1 }
+  expect bytes.encode(undone) == bytes.encode(before)
+}
+
+test "a refund passes over a hoard, and a musician with nothing else pays nothing, then or later" {
+  var village = Village.new(1)
+  village.book_festival()
+  village.ledger.pay(0, :villager(:ivy), :villager(:ada), 3, :sale(:bread, true))
+  village.households[Int(Person.dov)].worry(9)
+  village.households[Int(Person.bram)].worry(3)
+  (bram, edie) = (village.ledger.purse(:villager(:bram)), village.ledger.purse(:villager(:edie)))
+  village.call_off_festival()
+  expect village.ledger.purse(:toll_box) == [bram[1], edie[0]]
+  expect village.news.last()?.event == Event.festival_called_off(2)
+  village.run_days(14)
+  expect village.refunders().size == 2
+}
+
+test "a festival is called off even if nobody can pay, and then cheers nobody" {
+  var village = Village.new(1)
+  village.book_festival()
+  for edit home in village.households { home.worry(9) }
+  village.call_off_festival()
+  expect village.toll() == 0 and village.news.last()?.event == Event.festival_called_off(0)
+  for _ in 0..3 { village.advance() }
+  expect village.turns_today() == 6 and village.moods(Person.all).all(mood => mood == :frightened)
+}
+
 test "owners go with their stalls, unless they're out shopping" {
   var village = village_in_rows()
   (first, last) = (village.square.pitch_of(:ada), village.square.pitch_of(:jo))
@@ -263,7 +303,14 @@ test "a repair pays the poorer woodcutter, and costs more once the stall is wrec
   expect village.repair(:ada) fails :costs(2)
 }
 
-type Order = wait(Phases) | toggle(Weekday) | move(Person, Pitch) | hold_festival | mend(Person)
+type Order =
+  | wait(Phases)
+  | toggle(Weekday)
+  | move(Person, Pitch)
+  | hold_festival
+  | call_off
+  | mend(Person)
+
 type Phases = Int where 1 <= it <= 40
 
 fn Village.obey(edit self, order: Order) {
@@ -272,6 +319,7 @@ fn Village.obey(edit self, order: Order) {
     :toggle(weekday) => @toggle_market_day(weekday)
     :move(person, to) => if to != square.well { @move_stall(person, to) }
     :hold_festival => @book_festival() catch _ {}
+    :call_off => @call_off_festival() catch _ {}
     :mend(owner) => @repair(owner) catch _ {}
   }
 }
@@ -308,6 +356,7 @@ fn audit(before: Village, after: Village, order: Order) {
       :toll => expect payment.to == :toll_box and after.phase == :resting
       :festival => expect payment.from == :toll_box and order == :hold_festival
       :repair => expect payment.from == :toll_box and order is :mend(_)
+      :refund => expect payment.to == :toll_box and order == :call_off
     }
   }
 
@@ -334,6 +383,51 @@ test "whatever the player does, coins remember just what happened" (
       village.obey(order)
       audit(before, village, order)
     }
+  }
+}
+
+// Tries to call a festival off, and checks the outcome against the news and the purses alone.
+fn audit_call_off(before: Village) {
+  var after = copy before
+  latest = before.news.last_where(
+    item => item.event is :festival_booked(_) | :festival | :festival_called_off(_)
+  )
+
+  some(:festival_booked(named)) = latest?.event else {
+    if latest == News { day: before.day, event: :festival } {
+      expect after.call_off_festival() fails :too_late
+    } else {
+      expect after.call_off_festival() fails :none_booked
+    }
+
+    expect bytes.encode(after) == bytes.encode(before)
+    return
+  }
+
+  after.call_off_festival()
+  audit(before, after, :call_off)
+  refunds = named.filter_map(
+    person => before.ledger.purse(:villager(person)).first_where(id => not before.is_hoarded(id))
+  )
+  expect after.ledger.purse(:toll_box) == before.ledger.purse(:toll_box) + refunds
+  expect after.news.last()?.event == Event.festival_called_off(refunds.size)
+  after.run_days(2)
+  expect not after.news.any(item => item.day >= before.day and item.event == :festival)
+}
+
+test "at any moment, calling off takes just the coins that the musicians would spend next" (
+  seed: u16,
+  bookings: List<(Phases, Bool)>,
+) {
+  var village = Village.new(seed)
+  for (phases, changes_mind) in bookings.first_items(8) {
+    village.obey(:hold_festival)
+    for _ in 0..phases {
+      audit_call_off(village)
+      village.advance()
+    }
+
+    if changes_mind { village.obey(:call_off) }
   }
 }
 
