@@ -19,6 +19,7 @@ It needs a UTF-8 terminal of at least 80 by 24. A new village opens on a page of
 | Enter | Pick up a stall, or put it down. Two stalls swap places |
 | 1 to 7 | Turn a market day on or off |
 | f, r | Book a festival, repair the selected stall |
+| x | Call off the booked festival, until it opens |
 | m | Mark a coin in the selected purse |
 | c, a, ? | Every coin and its history, the almanac, help |
 | Space, `.`, +, - | Pause, take one step, faster, slower |
@@ -28,6 +29,10 @@ It needs a UTF-8 terminal of at least 80 by 24. A new village opens on a page of
 Each season earns up to three stars, for how well the cupboards were stocked. Left alone, the market
 freezes within a year. To start, try a third market day, move the stalls close together, and don't
 let coins lie in the toll box.
+
+If you book a festival by mistake, press `x` on the market page. That works until it opens, so also on
+its own morning. Each musician pays 1p back, unless their purse is empty or all hoarded, so you may get
+less than 4p. The news says how much.
 
 ## Keeping a village
 Your village is kept in `.follow-one-coin` in the folder that HOME names, unless you choose a file.

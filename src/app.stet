@@ -50,6 +50,7 @@ pub type App {
     pick_up_or_put_down,
     toggle_market_day,
     book_festival,
+    call_off_festival,
     repair,
   ] { identical(@village, old @village) }
   // Only a festival or a repair spends the toll.
@@ -163,6 +164,16 @@ pub fn App.book_festival(edit self) {
   claim @village.toll() < (old @village).toll() or identical(@village, old @village)
 
   @village.book_festival() catch refusal { @explain(refusal) }
+}
+
+pub fn App.call_off_festival(edit self) {
+  claim if (old @village).is_festival_ahead() {
+    not @village.is_festival_booked()
+  } else {
+    identical(@village, old @village)
+  }
+
+  @village.call_off_festival() catch refusal { @explain(refusal) }
 }
 
 pub fn App.repair(edit self) {

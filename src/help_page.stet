@@ -30,8 +30,8 @@ const keys: List<List<(Str, Text)>> = [
   [("enter", "pick up or put down a stall"), ("c", "every coin, and its history")],
   [("1-7", "set the market days"), ("a", "the almanac")],
   [("f", "hold a festival, for {festival_cost}p"), ("space .", "pause, and take one step")],
-  [("r", "repair a stall, for 1p or 2p"), ("+ -", "faster and slower")],
-  [("s", "save now, from the market")],
+  [("x", "call it off before it opens"), ("+ -", "faster and slower")],
+  [("r", "repair a stall, for 1p or 2p"), ("s", "save now, from the market")],
 ]
 
 pub fn show(game: App) {

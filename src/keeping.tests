@@ -89,6 +89,25 @@ test "Ctrl-C saves, and shoppers keep their outdated notes" with scenarios {
   })
 }
 
+test "a festival can be called off after coming back, and stays called off" with scenarios {
+  at_home(() => {
+    _ = press(begin(1), "fqq")
+    second = launch("--village v")
+    to_crooked = "c" + "\x1b[B".repeat(16)
+    (market, coins) = (press(second, "x"), press(second, to_crooked))
+    expect market.contains("The festival is called off. The toll box gets 4p back.")
+    expect coins.contains("Ivy  → Box  refund")
+    for name in ["Crooked", "Bitten", "Clipped", "Old King"] {
+      expect coins.contains("{name} Penny".pad_end(18) + "Box")
+    }
+
+    _ = press(second, "qq")
+    third = launch("--village v")
+    expect screen(third) == market and press(third, to_crooked) == coins
+    expect press(third, "cx").contains("No festival is booked.")
+  })
+}
+
 test "with no options the village is kept at home, and --seed alone touches no file"
     with scenarios {
   at_home(() => {

@@ -17,6 +17,7 @@ type Act =
   | carry
   | toggle(Weekday)
   | celebrate
+  | call_off
   | repair
   | mark
   | hurry
@@ -29,6 +30,7 @@ fn perform(edit game: App, act: Act) {
     :carry => game.pick_up_or_put_down()
     :toggle(weekday) => game.toggle_market_day(weekday)
     :celebrate => game.book_festival()
+    :call_off => game.call_off_festival()
     :repair => game.repair()
     :mark => game.mark_here()
     :hurry => game.change_pace(1)
@@ -55,9 +57,13 @@ const booked_v1: [u8] = embed "golden/booked_v1.village"
 test "an older save, with its second festival booked, opens as the same game played today" {
   var game = App.new(1)
   for act in [Act.celebrate, :wait(30), :wait(30), :celebrate] { perform(edit game, act) }
-  resumed = App.resume(decode(booked_v1).progress)
+  var resumed = App.resume(decode(booked_v1).progress)
   expect resumed.village.is_festival_ahead() and resumed.village.musicians == game.village.musicians
   expect saved(resumed) == saved(game)
+
+  resumed.call_off_festival()
+  game.call_off_festival()
+  expect resumed.village.toll() > 0 and saved(resumed) == saved(game)
 }
 
 fn first_market() -> App {

@@ -32,7 +32,7 @@ const page_shortcuts: List<(Char, Page)> = [
 
 spec fn was_ordered() -> Bool {
   any ui.is_pressed(key, _, _) returned is_down {
-    is_down and key is :enter | :char('.' | 'f' | 'r' | '1'..='7')
+    is_down and key is :enter | :char('.' | 'f' | 'x' | 'r' | '1'..='7')
   }
 }
 
@@ -55,6 +55,11 @@ pub fn show(edit game: App, file: VillageFile?) {
 
   claim before Village.repair(_, _) {
     last ui.is_pressed(key, _, _) returned true and key == :char('r')
+  }
+
+  // A festival is called off only at the press of its key.
+  claim before Village.call_off_festival(_) {
+    last ui.is_pressed(key, _, _) returned true and key == :char('x')
   }
 
   // The coins of a game are never swapped for new ones.
@@ -302,6 +307,7 @@ fn steward_keys(edit game: App) {
   }
 
   if ui.is_pressed(:char('f')) { game.book_festival() }
+  if ui.is_pressed(:char('x')) { game.call_off_festival() }
   if ui.is_pressed(:char('r')) { game.repair() }
 }
 

@@ -4,6 +4,7 @@ import system { FakeDisk }
 import ./folk { Person }
 import ./save
 import ./square { distance }
+import ./story
 
 with Fs, Disk, FileInfo, FileControl = FakeDisk.new()
 
@@ -260,6 +261,94 @@ test "a festival is announced, and an order that's refused says why for a while"
   expect player.press("...").contains("festival ··········")
 }
 
+fn Player.box(self) -> List<Text> {
+  @game.village.ledger.purse(:toll_box).map(id => story.name(id))
+}
+
+// Returns the page of coins, with this one selected, and goes back to the market.
+fn Player.look_up(edit self, name: Str) -> Text {
+  _ = @press("c")
+  while story.name(@game.browsed) != name { _ = @press(down) }
+  page = @screen()
+  _ = @press("c")
+  page
+}
+
+const none_booked = "No festival is booked."
+const too_late = "Too late to call it off."
+
+test "x calls off a festival, and each musician pays back the coin that they'd spend next" {
+  var player = Player.new()
+  expect player.press(" f").contains("Ivy, Dov, Bram, Edie.")
+  expect player.press("x").contains("The festival is called off. The toll box gets 4p back.")
+  expect player.box() == ["Crooked Penny", "Bitten Penny", "Clipped Penny", "Old King Penny"]
+  expect Person.all.all(person => player.game.village.coins(person) == 2)
+
+  crooked = player.look_up("Crooked Penny")
+  expect crooked.count("→") == 1 and crooked.contains("Ivy  → Box  refund")
+  expect crooked.contains("Has paid in 0 sales")
+  red = player.look_up("Red Penny")
+  expect red.count("→") == 1 and red.contains("Box  → Ivy  music") and red.contains("With Ivy")
+  expect player.press("...").contains("Tue 2 Spring, year 1  market ······ ")
+}
+
+test "another festival hires afresh, and only its own musicians pay back, once" {
+  var player = Player.new()
+  expect player.press(" fxf").contains("Jo, Ada, Finn, Hal.")
+  expect player.look_up("Crooked Penny").contains("With Jo")
+  _ = player.press("x")
+  expect player.box() == ["Scratched Penny", "Bent Penny", "Sooty Penny", "Wedding Penny"]
+  expect player.press("x").contains(none_booked) and player.box().size == 4
+}
+
+test "a festival that's called off on its own morning leaves an ordinary day" {
+  var player = Player.new()
+  expect player.press(" 2f..").contains("Tue 2 Spring, year 1  at work")
+  _ = player.press("x")
+  expect player.box().size == 4
+  expect player.press(".").contains("Tue 2 Spring, year 1  nightfall")
+}
+
+test "it's too late for x from a festival's opening through its nightfall" {
+  var player = Player.new()
+  expect player.press(" f...x").contains(too_late) and player.box().is_empty()
+  expect player.press(".".repeat(11)).contains("nightfall") and player.press("x").contains(too_late)
+  expect player.press(".").contains("Wed 3 Spring") and player.press("x").contains(none_booked)
+}
+
+test "refunds may take the box past eight coins, and then no toll is taken" {
+  var player = Player.new()
+  expect player.press(" " + ".".repeat(93)).contains("Tue 23 Spring, year 1  market ▪▪▪▪▪▪")
+  expect player.box().size == 8 and player.press("f").contains("Ada, Cleo, Hal, Edie.")
+  expect player.press(".").contains("nightfall") and player.box().size == 5
+  expect player.press("x{left}").contains("The toll box  9p")
+  expect player.press(".".repeat(15)).contains("Sat 27 Spring, year 1  nightfall")
+  expect player.box().size == 9
+}
+
+test "the news says what the box really got, when Hal has spent his fee or is hoarding it" {
+  (before, after, kept) = each((4, 7, 0), (25, 0, 1))
+  var player = Player.new()
+  screen = player.press(" {".".repeat(before)}f{".".repeat(after)}x")
+  expect screen.contains("The festival is called off. The toll box gets 3p back.")
+  expect player.game.village.coins(:hal) == kept
+}
+
+test "x does nothing on other pages, or in a small window" {
+  var player = Player.new()
+  market = player.press(" f")
+  for key in ["c", "a", "?", "q"] {
+    page = player.press(key)
+    expect player.press("x") == page and player.press("\x1b") == market
+  }
+
+  player.session.resize((60, 20))
+  _ = player.press("x")
+  player.session.resize((80, 24))
+  expect player.screen() == market and player.box().is_empty()
+  expect player.press("...").contains("festival ··········")
+}
+
 test "an order that works isn't shown as refused" {
   var player = Player.new()
   expect player.press(up + right + "\r").contains("There's no stall here to move.")
@@ -279,7 +368,7 @@ test "a refusal that's repeated gets its full time again" {
 
 test "what a key shows doesn't depend on how recently an order was refused" (choices: List<u8>) {
   // Both games stay paused, so all that the patient player's waiting does is let a notice fade.
-  keys = [up, down, left, right, "\r", "\x1b", "f", "r", "m", "1", ".", "+", "c", "a", "?"]
+  keys = [up, down, left, right, "\r", "\x1b", "f", "x", "r", "m", "1", ".", "+", "c", "a", "?"]
   var hasty = Player.new(), patient = Player.new()
   expect hasty.press(" ") == patient.press(" ")
 
@@ -367,6 +456,7 @@ test "the help fits the smallest window" {
   var player = Player.new()
   screen = player.press("?")
   expect screen.contains("The baker needs eggs") and screen.contains("faster and slower")
+  expect screen.contains("x       call it off before it opens")
   expect screen.contains("s       save now") and not screen.contains("…")
 }
 
@@ -411,7 +501,7 @@ test "other keys do nothing in a small window, whether or not it's asking" {
   page = player.press(each("", "\r", "c", "a", "?", "q"))
   player.session.resize((60, 20))
   small = player.screen()
-  expect player.press("ca?frm1. +\t{down}") == small
+  expect player.press("ca?fxrm1. +\t{down}") == small
   if not small.contains(question) { expect player.press(each("\r", "\x1b")) == small }
   player.session.resize((80, 24))
   expect player.screen() == page
@@ -433,7 +523,7 @@ test "on any page and at any size, only a q that answers the question quits" (
   gestures: List<Gesture>,
 ) {
   sizes = [(60, 20), (80, 24), (79, 24), (80, 23), (200, 60), (20, 3), (12, 8)]
-  keys = ["\x1b", "\r", "c", "a", "?", "f", "r", "m", "1", ".", " ", "+", up]
+  keys = ["\x1b", "\r", "c", "a", "?", "f", "x", "r", "m", "1", ".", " ", "+", up]
   var player = Player.new(), is_small = false, is_asked = false
   var screen = player.press(each("", "\r", "c", "a", "?"))
   for gesture in gestures.first_items(30) {
