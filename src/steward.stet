@@ -127,17 +127,88 @@ pub fn Village.book_festival(edit self) {
   @announce(:festival_booked(hired))
 }
 
+spec fn Village.unhoarded(self, person: Person) -> Int {
+  max(@coins(person) - @household(person).mood().hoard, 0)
+}
+
+spec fn is_kept_or_refunded(before: Coin, after: Coin, day: Int) -> Bool {
+  if after.holder == before.holder { return after.history.value == before.history.value }
+  payment = after.history.last() else return false
+  after.holder == :toll_box
+    and after.history.value == before.history.value + [payment]
+    and payment.day == day
+    and payment.amount == 1
+    and payment.reason == :refund
+}
+
 pub fn Village.call_off_festival(edit self) {
+  // It works until the festival opens, which is when work ends on its day.
+  claim match old @festival_day {
+    some(day) if day > @day or (day == @day and @phase == :working) =>
+      succeeds and @festival_day is none
+    some(day) if day == @day => fails Refusal.too_late
+    else => fails Refusal.none_booked
+  }
+
+  claim if fails { identical(self, old self) }
+
+  // Only the musicians pay, and none more than their fee.
+  claim every person: Person { 0 <= -gain(old self, self, person) <= @fee(person) }
+
+  // Each pays as much of it as they have outside their hoard.
+  claim if succeeds {
+    every person: Person {
+      gain(old self, self, person) == -min(@fee(person), (old self).unhoarded(person))
+    }
+  }
+
+  // A coin moves only to the box, and remembers that it was a refund.
+  claim every id in 0..coin_count {
+    is_kept_or_refunded((old @ledger).coins[id], @ledger.coins[id], @day)
+  }
+
+  // The news says what the box really got, and nothing else changes, not even luck.
+  claim if succeeds {
+    @news.last()?.event is some(:festival_called_off(refunded))
+      and refunded == @toll() - (old self).toll()
+  }
+
+  claim identical(self, Village {
+    ..old self,
+    ledger: @ledger,
+    news: @news,
+    festival_day: @festival_day,
+  })
+
   if not @is_festival_booked() { fail Refusal.none_booked }
   if not @is_festival_ahead() { fail Refusal.too_late }
   toll_before = @toll()
-  for musician in copy @musicians { @take_refund(musician) }
+  for at, musician in copy @musicians {
+    invariant every person: Person {
+      asked = @musicians[..at].count(hired => hired == person)
+      gain(old self, self, person) == -min(asked, (old self).unhoarded(person))
+    }
+
+    invariant every id in 0..coin_count {
+      is_kept_or_refunded((old @ledger).coins[id], @ledger.coins[id], @day)
+    }
+
+    @take_refund(musician)
+  }
+
   @festival_day = none
   @announce(:festival_called_off(@toll() - toll_before))
 }
 
 // Nobody spends a coin that they don't have or are hoarding, so such a musician is let off.
 fn Village.take_refund(edit self, musician: Person) {
+  // The one coin that moves is the first in their purse after the hoard.
+  spec next =
+    (old @ledger).purse(:villager(musician)).get((old self).household(musician).mood().hoard)
+  claim every id in 0..coin_count {
+    (@ledger.coins[id].holder != (old @ledger).coins[id].holder) == (next == id)
+  }
+
   hoard = @household(musician).mood().hoard
   if @coins(musician) > hoard {
     @ledger.pay(@day, :villager(musician), :toll_box, 1, :refund, hoard)

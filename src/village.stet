@@ -45,6 +45,10 @@ pub type Village {
   claim every i in 0..person_count { Int(@shoppers[i].person) == i }
   // Only a festival or a repair spends the toll.
   claim every pub method except [book_festival, repair] { @toll() >= (old self).toll() }
+  // A festival that's called off stays so, and one that isn't keeps its day.
+  claim every pub method except [book_festival, call_off_festival] {
+    @festival_day == old @festival_day
+  }
   // Only another booking replaces the musicians.
   claim every pub method except [book_festival] {
     (old @musicians).is_empty() or @musicians == old @musicians
@@ -196,6 +200,9 @@ pub fn Village.advance(edit self) {
     :resting => @phase == :working
   }
 
+  // No festival is held but one that's booked for today.
+  claim if old @festival_day != old @day { Village.celebrate never called }
+
   claim @day == old @day + Int(old @phase == :resting)
 
   // A tally starts afresh with each market, and is kept from its last turn until the next one
@@ -262,6 +269,8 @@ fn Village.rest(edit self) {
 }
 
 fn Village.announce(edit self, event: Event) {
+  claim @news.last()?.event == event
+
   if @news.size == news_kept { _ = @news.remove(0) }
   @news.push(News { day: @day, event })
 }
