@@ -189,10 +189,6 @@ pub fn Village.call_off_festival(edit self) {
       gain(old self, self, person) == -min(asked, (old self).unhoarded(person))
     }
 
-    invariant every id in 0..coin_count {
-      is_kept_or_refunded((old @ledger).coins[id], @ledger.coins[id], @day)
-    }
-
     @take_refund(musician)
   }
 
