@@ -53,8 +53,8 @@ The numbers are those of the rules in NOTES.md.
 - A coin's history is an unbroken chain from its first holder to its present one. A payment moves
   exactly its amount from payer to payee, and is added to the histories of just those coins.
   Nothing is ever taken out of a history, or changed in it.
-- Coins move only in a sale, the toll, a festival or a repair, and each of those is recorded with
-  its real people, day, amount and purpose.
+- Coins move only in a sale, the toll, a festival, a refund or a repair, and each of those is recorded
+  with its real people, day, amount and purpose.
 - A sale counts as clinched just when the buyer had no coin to spare. The counts of a coin's sales,
   and of those it clinched, agree with its history.
 
@@ -95,9 +95,20 @@ The numbers are those of the rules in NOTES.md.
 - The fullest purse pays 1p of toll whenever a market closes with fewer than eight coins in the box,
   and none is taken at any other time.
 
+**Calling off a festival (15, 16)**
+- A booked festival can be called off just until work ends on its day, and only after `x` is pressed.
+  For the rest of that day it's too late, and otherwise none is booked. A refusal leaves the village
+  as it was.
+- Once it's called off, none is booked until you book another, and only a booked festival is held.
+- The musicians are just those whom the latest booking paid, and named in the news. Nobody else pays
+  anything back. Each pays their fee and no more, or nothing if they have no coin outside their hoard.
+- A refund is the coin that its payer would spend next. That the musicians pay in the order that they
+  were named is only tested.
+- The news is given the amount that the box really got. Nothing else changes, not even luck.
+
 **Looking (7)**
-- The village changes only on the market page, and there only by the clock, `.`, Enter, 1 to 7, `f`
-  or `r`. So marking a coin, selecting a pitch or turning a page leaves it as it was.
+- The village changes only on the market page, and there only by the clock, `.`, Enter, 1 to 7, `f`,
+  `x` or `r`. So marking a coin, selecting a pitch or turning a page leaves it as it was.
 - So does picking up a stall, and time stands still while it's carried.
 - What a step does depends on the village alone, and not on what's marked or selected.
 
@@ -127,10 +138,11 @@ The numbers are those of the rules in NOTES.md.
 - **Checked each time it opens.** There are 24 coins, each with one holder and an unbroken history from
   its proper first holder, and it's proved that no file is accepted otherwise. Payments are in order,
   and each is remembered alike by as many coins as it moved. Prices, stocks, cupboards, nerves, wear and
-  the market's turn are in range, each stall has its own pitch, and the almanac has every day.
+  the market's turn are in range, each stall has its own pitch, and the almanac has every day. A
+  festival that's yet to open has four different musicians.
 - **Taken on trust.** That its past was really played: that those payments were for real sales, tolls
-  and orders, and that its prices, tallies, notes, news, figures and luck came about by the rules. The
-  checksum catches accidents, but not a careful forger.
+  and orders, and that its prices, tallies, notes, news, musicians, figures and luck came about by the
+  rules. The checksum catches accidents, but not a careful forger.
 
 ### Where the proofs stop
 - They take a key or a tick as the terminal library reports it, and say nothing of what's drawn.
@@ -149,6 +161,7 @@ The numbers are those of the rules in NOTES.md.
   freeze without festivals and then thaw with them.
 - The screens, and that each key does its job.
 - That a game which keeps stopping plays out as one that never does, and when saves are made.
+- That a village saved before there was an `x` still opens, and that its musicians are found in its news.
 - That a full disk, a signal or a power cut leaves a whole save, and that a second game is kept out.
   Both rest on the system's renames and locks.
 - That a village of 100 years saves and opens in under a second each, by slow/century.sh.
