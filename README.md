@@ -55,14 +55,15 @@ The numbers are those of the rules in NOTES.md.
   Nothing is ever taken out of a history, or changed in it.
 - Coins move only in a sale, the toll, a festival, a refund or a repair, and each of those is recorded
   with its real people, day, amount and purpose.
-- A sale counts as clinched just when the buyer had no coin to spare. The counts of a coin's sales,
+- A coin "clinches" a sale exactly when the buyer had no coin to spare. The counts of a coin's sales,
   and of those it clinched, agree with its history.
 
 **Sales (3)**
 - Every payer has the coins, and isn't paying themselves.
 - In a shopper's turn, one item goes one way and the price on the sign the other, or no goods or
   coins move. The buyer is at the stall, the shelf has the item, and the cupboard has room for it.
-- Coins are spent in the order that they arrived, and a sale takes none that's hoarded.
+- A sale takes no coin that's hoarded. That the other coins are spent in the order that they arrived is
+  only tested.
 - Every shopper has their turn in each turn of a market, which makes no goods and loses none. "Sold"
   counts what left the shelf in those turns.
 
@@ -70,9 +71,9 @@ The numbers are those of the rules in NOTES.md.
 - A market opens on a market day or a festival, and closes after six turns, or a festival's ten.
 - A price changes only when a market closes, by at most 1p, and by a rule that reads only that
   seller's price, unsold stock and tally of missed sales. It rises and falls as NOTES.md says.
-- A shopper's turn puts them in a seller's tally just when it ends at that stall, and they'd have
-  paid but the shelf is bare, or they'd offer something for what's there but don't buy. It adds
-  nobody else to a tally, and takes nobody out.
+- A seller tallies a missed sale when a shopper ends their turn at the stall, in just two cases. Either
+  the shelf is bare and they'd have paid the price, or they'd offer something for what's there but
+  don't buy.
 - A tally starts empty at each market, and loses nobody until the next one opens. "Missed" counts
   each shopper in it once.
 
@@ -81,7 +82,8 @@ The numbers are those of the rules in NOTES.md.
   stand.
 - Where a buyer goes depends only on the day, the layout, and their own place, notes, cupboard,
   nerves, purse and usual sellers. It would be the same if every price and shelf were different.
-- They buy just when their notes make the stall where they stand the best that they know of.
+- They buy exactly when, going by their notes, the stall where they stand is the best deal for its good
+  at a price that they'd pay.
 - Of two equal deals for a good, the best is the one that they remember as cheaper, and at the same
   price their usual seller's.
 - When they go to look, they pass over their usual seller for a rival only if the rival is nearer, or
@@ -96,14 +98,14 @@ The numbers are those of the rules in NOTES.md.
   and none is taken at any other time.
 
 **Calling off a festival (15, 16)**
-- A booked festival can be called off just until work ends on its day, and only after `x` is pressed.
-  For the rest of that day it's too late, and otherwise none is booked. A refusal leaves the village
-  as it was.
+- Only `x` calls off a festival, and that can be done until work ends on its day. For the rest of that
+  day it's refused as too late. It's also refused if none is booked. A refusal leaves the village as it
+  was.
 - Once it's called off, none is booked until you book another, and only a booked festival is held.
 - The musicians are just those whom the latest booking paid, and named in the news. Nobody else pays
   anything back. Each pays their fee and no more, or nothing if they have no coin outside their hoard.
-- A refund is the coin that its payer would spend next. That the musicians pay in the order that they
-  were named is only tested.
+- A refund is the coin that its payer has held longest, outside their hoard. That the musicians pay in
+  the order that they were named is only tested.
 - The news is given the amount that the box really got. Nothing else changes, not even luck.
 
 **Looking (7)**
@@ -115,23 +117,25 @@ The numbers are those of the rules in NOTES.md.
 **Orders**
 - At the moment it's given, no order changes a price, a stock, a tally, a cupboard, a mood or a note.
 - A stall goes to the pitch that's chosen, and swaps with any that's there. No two stalls share a
-  pitch, and none is on the well.
+  pitch, and none is on the well. That a move during a market leaves the shoppers where they stand is
+  only tested.
 - Turning a market day on or off leaves the others alone, and a festival is booked for the next day.
 
 **Leaving (11)**
 - At any size, q ends the game only if it was already on the page that asks whether to leave. That
   the question can be seen there, and that a second q does leave, are only tested.
-- q leaves a village that's kept only once a save has succeeded, or from "Leave anyway?".
+- If the village is kept in a file, q leaves only after a save reports success, or from "Leave anyway?".
 
 **Saving and coming back (13, 14)**
-- What's handed over to be saved is the game in play, and saving doesn't change the village. Resuming
-  from that gives the very same village, luck included, with the same marked coin, pitch and pace,
-  paused on the market with nothing carried. That it survives the trip through bytes is only tested.
-- A save with any one byte changed fails the test of its heading and checksum, and an intact one passes.
-- The check before a save lets through only a missing file, the very bytes that this game opened, or a
-  whole save with the random number that it drew on opening. That every save makes that check is only
-  tested.
+- The game that's sent to be saved is the one in play, and saving doesn't change the village.
+- Resuming that game gives the very same village, luck included, with the same marked coin, pitch and
+  pace. It's paused on the market page, with nothing carried.
+- The check for damage passes an intact save, and refuses one with any one byte changed.
+- The check before a save lets it replace only what this game opened, or has itself saved since. A game
+  knows its own saves by a random number that it draws on opening.
 - The program changes the disk only by taking a lock and by saving.
+- The file itself is only tested: that both checks are always made, that a save which reports success
+  has really been written, and that opening the file gives back the game that was saved.
 
 ### A resumed village
 - **Proved.** The rules above hold for all that happens after it opens, however its file was made.
