@@ -53,3 +53,52 @@ in the program.
 - A save to a full disk reports success.
 - Opening a file skips its heading and checksum.
 - Moving a stall during a market sends every shopper home.
+
+## 2027-01-08, a second review, of 2f5b9e2
+The code is the same, so both bugs above are still open. The two new ones are minor, and lose nothing.
+
+### More on bug 1 above
+With the same steps, SIGHUP or SIGINT in place of SIGTERM also ends the game unsaved, and it comes back
+on Mon 1 Spring. While the terminal is stalled, s, Ctrl-C and q twice hadn't saved after 15 seconds either.
+
+### New bugs, worst first
+
+**3. The parting line can name the wrong village.** It takes an unusual file name.
+- Input: in bash, start `--seed 1 --village $'caf\xe9'`, a name in Latin-1. Press Enter, Space and 56 of
+  `.`, which shows Mon 15 Spring, and then q twice. Start again with the option that follows "To come
+  back to this village, use".
+- Right answer: the village comes back on 15 Spring, as that line says, and as it does under its real name.
+- What it did: the line had the bytes `f4 8f bb a9` in place of `e9`. Following it started a new village
+  in a second file, with no warning. Also, after `--village=-v` the line says to use `--village -v`,
+  which is refused with status 2.
+
+**4. An old refusal comes back after a season's report.**
+- Input: start `--seed 1`, and press Enter, Space and 111 of `.`, which shows nightfall on Sun 28 Spring.
+  Press Space and at once x, which says "No festival is booked." The almanac opens by itself. Wait ten
+  seconds, and press Enter.
+- Right answer: the market shows its usual advice. NOTES.md has a refusal say why "for four seconds, or
+  until the next key", and both have passed.
+- What it did: it said "No festival is booked." for four more seconds, in three runs of three.
+
+### For the owner to decide
+- **The advice can say "The shelves are bare" while every shelf has goods.** Start `--seed 10`, pause,
+  press 1 and 4, and take 10 steps. It then suggests fewer market days, with 14 items on the ten shelves.
+  In the random games below, no shelf was bare at 103 of the 2,271 steps that gave this advice.
+- **Alt-f books a festival.** Some terminals send that for Option and the right arrow, so it's another
+  way to make the slip that x may not undo in full.
+
+### Tried, and found right
+- A year of each of 24 villages with random orders, 16,178 steps in all, read from the built program's
+  screen and compared with a separate model. It covered work, appetites, nerves, market days, the week's
+  figures, the chart of cupboards and each season's report. It took the shoppers' choices, the weather
+  and the wear from the screen, and the amounts that NOTES.md doesn't give from the code.
+- In those games, every step drew 24 coins, one of them marked, and every market drew ten shoppers. All
+  576 histories on the page of coins were unbroken, and added up to the sales that were seen.
+- A village of 100 years: the fastest pace, scrolling to the end of a history and of the almanac, and
+  holding s down. After each of 40 SIGKILLs amid a run of saves, it opened.
+- Saves that fail at a real limit on file size, at a season's end and at q, and then work once it's lifted.
+- Pasted text, control keys, function keys, mouse reports and a terminal's replies give no order, if each
+  arrives whole. Holding a key down doesn't slow the clock.
+- The almanac's charts at ten widths from 80 to 132, and the question on leaving down to 10 by 3.
+- Odd, relative and missing folders as HOME, a second game through a chain of links or a linked folder,
+  closed or redirected streams, and the program piped into itself.
