@@ -1,0 +1,54 @@
+#!/usr/bin/env python3
+"""Leaves a game whose terminal is open but takes no output, and checks that it was saved."""
+import os
+import resource
+import signal
+import time
+
+from game import in_mid_spring, saved_day
+
+SIGNALS = [signal.SIGTERM, signal.SIGHUP, signal.SIGINT, signal.SIGQUIT]
+
+
+def stopped_by(sign, game, file):
+    os.kill(game.pid, sign)
+    assert game.wait_for_end(is_reading=False) == -sign
+    assert saved_day("--village", file) >= 15, "play was lost"
+
+
+def running_unread(file):
+    game = in_mid_spring("--village", file)
+    game.type(" ")
+    time.sleep(30)
+    return game
+
+
+def a_signal_saves(file, sign):
+    stopped_by(sign, running_unread(file), file)
+
+
+def keys_wait_for_the_terminal(file):
+    game = running_unread(file)
+    game.type("qq")
+    time.sleep(3)
+    assert game.wait_for_end() == 0
+    assert saved_day("--village", file) >= 15, "play was lost"
+
+
+cases = [(a_signal_saves, sign) for sign in SIGNALS] + [(keys_wait_for_the_terminal,)]
+
+# The cases mostly wait, so each has a process of its own.
+resource.setrlimit(resource.RLIMIT_CORE, (0, 0))
+running = {}
+for number, (check, *arguments) in enumerate(cases):
+    if (pid := os.fork()) == 0:
+        # A signal that the tests were started ignoring would be ignored by the game too.
+        for sign in SIGNALS:
+            signal.signal(sign, signal.SIG_DFL)
+        check(f"v{number}", *arguments)
+        os._exit(0)
+    running[pid] = [getattr(part, "__name__", part) for part in (check, *arguments)]
+    time.sleep(0.1)
+
+failed = [case for pid, case in running.items() if os.waitpid(pid, 0)[1] != 0]
+assert not failed, f"{len(failed)} of {len(cases)} failed: {failed}"
