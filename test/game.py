@@ -2,7 +2,6 @@
 import contextlib
 import fcntl
 import os
-import pty
 import re
 import select
 import signal
@@ -20,10 +19,14 @@ def squeezed(output):
 
 class Game:
     def __init__(self, *arguments):
-        self.pid, self.terminal = pty.fork()
+        self.terminal, line = os.openpty()
+        self.device = os.ttyname(line)
+        self.pid = os.fork()
         if self.pid == 0:
+            os.login_tty(line)
             fcntl.ioctl(0, termios.TIOCSWINSZ, struct.pack("4H", 24, 80, 0, 0))
             os.execl(os.environ["PROGRAM"], "follow-one-coin", *arguments)
+        os.close(line)
 
     def type(self, keys):
         os.write(self.terminal, keys.encode())

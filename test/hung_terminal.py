@@ -1,11 +1,13 @@
 #!/usr/bin/env python3
 """Leaves a game whose terminal is open but takes no output, and checks that it was saved."""
+import itertools
 import os
 import resource
 import signal
+import termios
 import time
 
-from game import in_mid_spring, saved_day
+from game import REDRAW, in_mid_spring, saved_day
 
 SIGNALS = [signal.SIGTERM, signal.SIGHUP, signal.SIGINT, signal.SIGQUIT]
 
@@ -35,7 +37,38 @@ def keys_wait_for_the_terminal(file):
     assert saved_day("--village", file) >= 15, "play was lost"
 
 
+def stop_output(game):
+    """The terminal refuses the next byte, as it would after a Ctrl-S."""
+    line = os.open(game.device, os.O_RDWR | os.O_NOCTTY)
+    termios.tcflow(line, termios.TCOOFF)
+    os.close(line)
+
+
+def fill_up(game):
+    """The terminal's buffer fills partway through a frame."""
+    for _ in range(20):
+        game.type(REDRAW)
+        time.sleep(0.05)
+
+
+def whatever_came_first(file, hang, event, sign):
+    game = in_mid_spring("--village", file)
+    hang(game)
+    for part in event:
+        game.type(part) if isinstance(part, str) else os.kill(game.pid, part)
+        time.sleep(0.3)
+    stopped_by(sign, game, file)
+
+
+# Nothing at all, and each kind of thing that makes the game write to its terminal.
+EVENTS = [
+    [], [" "], ["c"], ["q"], ["qq"], [REDRAW], ["\x03"], ["\x1a"], ["\x1a", signal.SIGCONT],
+    [signal.SIGWINCH], [signal.SIGCONT], [signal.SIGSTOP, signal.SIGCONT],
+]
+
 cases = [(a_signal_saves, sign) for sign in SIGNALS] + [(keys_wait_for_the_terminal,)]
+for case in itertools.product([stop_output, fill_up], EVENTS, SIGNALS):
+    cases.append((whatever_came_first, *case))
 
 # The cases mostly wait, so each has a process of its own.
 resource.setrlimit(resource.RLIMIT_CORE, (0, 0))
