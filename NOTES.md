@@ -27,6 +27,7 @@
 14. A saved village is only ever replaced by a whole, later save of that same village.
 15. Until it opens, a festival can be called off, and then it's never held.
 16. Only that festival's musicians pay anything back, and none pays more than their fee.
+17. A signal that asks the game to stop saves my village, whether or not the terminal is taking output.
 
 ## Other rules that a player would notice
 - A new village runs as soon as its help is closed.
@@ -79,8 +80,10 @@
 - q asks whether to leave, and resizing neither answers the question nor hides it. A second q leaves,
   and Esc or Enter goes back to the market. Ctrl-C doesn't ask. In a window that's too small, the
   game's other keys do nothing.
-- A kept village is saved as it starts, at each season's end, on leaving, and at `s` on the market
-  page. Only `s` says "Saved." A stall that's being carried is saved where it stood.
+- A kept village is saved as it starts, at each season's end, on leaving, at Ctrl-Z, and at `s` on the
+  market page. Only `s` says "Saved." A stall that's being carried is saved where it stood.
+- After a signal, a terminal has two seconds to take output again. If it doesn't, the game ends without
+  clearing its screen.
 - A save that fails says why on the market page, as a refused order does, and on the almanac until a
   save works. If the second q can't save, it asks "Leave anyway?", where q leaves with status 1 and
   doesn't try again. Ctrl-C and signals keep their statuses, and report a failure on standard error.

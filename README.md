@@ -36,9 +36,12 @@ less than 4p. The news says how much.
 
 ## Keeping a village
 Your village is kept in `.follow-one-coin` in the folder that HOME names, unless you choose a file.
-It's saved at each season's end, when you press `s`, and when you leave, whether by q, Ctrl-C, SIGTERM
-or closing the terminal. It comes back paused, just as you left it. A crash loses only what came after
-the last save. A file that's damaged, or open in another game, is refused and left as it is.
+It's saved at each season's end, when you press `s` or Ctrl-Z, and when you leave, whether by q, Ctrl-C,
+a signal or closing the terminal. It comes back paused, just as you left it. A crash loses only what came
+after the last save. A file that's damaged, or open in another game, is refused and left as it is.
+
+**If the terminal hangs,** keys may wait until it takes output again. SIGTERM, SIGHUP, SIGINT and SIGQUIT
+don't wait: each saves the village, and ends the game within ten seconds.
 
 **To start afresh,** leave the game, and remove or rename that file. Or name a new one with `--village`.
 
@@ -168,6 +171,7 @@ The numbers are those of the rules in NOTES.md.
 - That a village saved before there was an `x` still opens, and that its musicians are found in its news.
 - That a full disk, a signal or a power cut leaves a whole save, and that a second game is kept out.
   Both rest on the system's renames and locks.
+- That a signal saves and ends a game whose terminal has hung, by test/hung_terminal.py.
 - That a village of 100 years saves and opens in under a second each, by slow/century.sh.
 
 ## What's checked at run time

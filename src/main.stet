@@ -11,6 +11,7 @@ import terminal
 import extra/term_ui as ui
 import ./app { App }
 import ./ledger { Coin, Ledger }
+import ./output
 import ./stall { Stall }
 import ./view
 import ./village { Village }
@@ -42,25 +43,33 @@ data Options {
 
 Options is cli.Cli { seed as "--seed N", village as "--village FILE" }
 
-// How long the program has to finish after a signal such as SIGTERM.
-const time_to_stop = 5s
+// How long the program has to finish after a signal such as SIGTERM. If that runs out on a hung
+// terminal, the runtime takes just over five seconds more, and the two must come to less than ten.
+const time_to_stop = 4s
 
 // Takes over the terminal, runs the view until it ends, and then puts the terminal back.
 fn run_on_screen(edit app: App, file: VillageFile?) -> ui.Ending {
-  (ending, received) = terminal.full_screen(time_to_stop, screen => with ScreenIo = screen.io() {
-    how = ui.run(
+  (ending, received) = with output.Backlog = output.Unsent.new(), Stdout = output.Interruptible {} {
+    terminal.full_screen(time_to_stop, screen => run_and_save(edit app, file, screen))
+  }
+
+  // If a signal stopped the program, it exits by that signal once main has returned.
+  if received is some(signal) { Signals.exit_with_signal(signal) }
+  ending
+}
+
+fn run_and_save(edit app: App, file: VillageFile?, screen: terminal.Screen) -> ui.Ending {
+  ending = with ScreenIo = screen.io(), ScreenIo = output.CarefulSuspend {} {
+    ui.run(
       edit app,
       ui.Options { uses_mouse: false, uses_alt: false },
       (edit draft, edit provider) => with ui.View = edit provider { view.show(edit draft, file) },
     )
+  }
 
-    // This comes before the terminal is put back, so that a second Ctrl-C can't cut it off.
-    if how == :interrupted { _ = as_cleanup(() => view.try_to_save(edit app, file)) }
-    how
-  })
-
-  // If a signal stopped the program, it exits by that signal once main has returned.
-  if received is some(signal) { Signals.exit_with_signal(signal) }
+  // This comes before the terminal is put back, so that a second Ctrl-C can't cut it off.
+  if ending == :interrupted { _ = as_cleanup(() => view.try_to_save(edit app, file)) }
+  output.finish()
   ending
 }
 

@@ -77,6 +77,12 @@ pub fn show(edit game: App, file: VillageFile?) {
     file is none or old game.page == :leaving_anyway or VillageFile.save returned _
   }
 
+  // Ctrl-Z saves before it suspends the game, since a hung terminal can trap it there.
+  ui.on_event(event => {
+    if event is :key(:char('z'), :ctrl) { _ = try_to_save(edit game, file) }
+    false
+  })
+
   ui.with_size((columns, rows) => {
     if columns < least_columns or rows < least_rows { return small_window(edit game, file) }
 

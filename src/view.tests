@@ -679,3 +679,11 @@ test "a player who stays and makes room can then save and leave" {
   _ = player.press("qq")
   expect player.session.has_quit() and saved_moment() == (0, :resting)
 }
+
+test "Ctrl-Z saves on any page and at any size, without a word" {
+  var player = kept_game()
+  _ = player.press("." + each("", "c", "a", "?", "q"))
+  player.session.resize(each((80, 24), (60, 20)))
+  screen = player.screen()
+  expect player.press("\x1a") == screen and saved_moment() == (0, :resting)
+}

@@ -60,13 +60,35 @@ def whatever_came_first(file, hang, event, sign):
     stopped_by(sign, game, file)
 
 
+def a_save_that_fails_still_ends_it(file):
+    game = in_mid_spring("--village", file)
+    os.truncate(file, 0)
+    stop_output(game)
+    os.kill(game.pid, signal.SIGTERM)
+    assert game.wait_for_end(is_reading=False) == -signal.SIGTERM
+
+
+def a_terminal_that_recovers_is_put_back(file):
+    game = in_mid_spring("--village", file)
+    fill_up(game)
+    os.kill(game.pid, signal.SIGTERM)
+    time.sleep(0.3)
+    assert game.wait_for_end() == -signal.SIGTERM
+    assert game.output.endswith(b"\x1b[?1049l")
+
+
 # Nothing at all, and each kind of thing that makes the game write to its terminal.
 EVENTS = [
     [], [" "], ["c"], ["q"], ["qq"], [REDRAW], ["\x03"], ["\x1a"], ["\x1a", signal.SIGCONT],
     [signal.SIGWINCH], [signal.SIGCONT], [signal.SIGSTOP, signal.SIGCONT],
 ]
 
-cases = [(a_signal_saves, sign) for sign in SIGNALS] + [(keys_wait_for_the_terminal,)]
+cases = [(a_signal_saves, sign) for sign in SIGNALS]
+cases += [
+    (keys_wait_for_the_terminal,),
+    (a_save_that_fails_still_ends_it,),
+    (a_terminal_that_recovers_is_put_back,),
+]
 for case in itertools.product([stop_output, fill_up], EVENTS, SIGNALS):
     cases.append((whatever_came_first, *case))
 
