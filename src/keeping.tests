@@ -49,6 +49,8 @@ fn way_to(seller: Person, seed: Int) -> Text {
   "\x1b[A\x1b[D".repeat(4) + "\x1b[C".repeat(pitch.column) + "\x1b[B".repeat(pitch.row)
 }
 
+const to_the_well: Text = "\x1b[A\x1b[D".repeat(4) + "\x1b[C\x1b[C\x1b[B"
+
 fn expect_all(shown: Str, parts: [Str]) {
   for part in parts { expect shown.contains(part) }
 }
@@ -116,7 +118,6 @@ test "with no options the village is kept at home, and --seed alone touches no f
     expect read_file_bytes("home/.follow-one-coin") is not none
 
     // Whichever village this is, Ada's stall isn't on the well.
-    to_the_well = "\x1b[A\x1b[D".repeat(4) + "\x1b[C\x1b[C\x1b[B"
     square = stalls_in(press(first, "\r "))
     expect press(first, "\r{to_the_well}").contains("Choose a pitch for Ada's stall")
     expect press(first, "qq").contains("start the game with no options")
@@ -308,5 +309,31 @@ test "every page comes back as it was, with shoppers partway along the lanes" wi
     game = launch("--village v")
     expect ["", "c", "a"].map(key => press(game, key)) == pages
     expect press(game, "\r ").contains("▸ slow")
+  })
+}
+
+// A terminal sends Alt as an Esc before the key.
+fn alt(key: Str) -> Text { "\x1b{key}" }
+
+test "Alt with a key gives no order, turns no page and drops no stall" with scenarios {
+  at_home(() => {
+    game = begin(1)
+    market = screen(game)
+    for key in ["f", "1", "c"] { expect press(game, alt(key)) == market }
+    expect press(game, "\r").contains("Choose a pitch for Ada's stall")
+    expect press(game, alt("b")).contains("Choose a pitch for Ada's stall")
+    expect press(game, "\x1b") == market
+    expect press(game, "f").contains("Ivy, Dov, Bram, Edie.")
+  })
+}
+
+test "Alt with r pays for no repair" with scenarios {
+  at_home(() => {
+    game = begin(1)
+    leaky = press(game, steps(56) + way_to(:cleo, 1))
+    expect leaky.contains("p  leaky") and press(game, alt("r")) == leaky
+    expect press(game, to_the_well).contains("The toll box  8p")
+    expect press(game, way_to(:cleo, 1) + "r").contains("Hal is paid to repair Cleo's stall.")
+    expect press(game, to_the_well).contains("The toll box  7p")
   })
 }
