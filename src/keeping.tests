@@ -337,3 +337,46 @@ test "Alt with r pays for no repair" with scenarios {
     expect press(game, to_the_well).contains("The toll box  7p")
   })
 }
+
+// These lead to each page, and to a market with a stall in hand or a refusal showing.
+const openings: List<Text> = ["", "\r", "x", "c", "c\t", "a", "?", "q"]
+
+test "no character that follows an Esc within 50 ms does anything, on any page" with scenarios {
+  set_time_limit(120s)
+  at_home(() => {
+    game = begin(1)
+    _ = press(game, steps(56) + way_to(:cleo, 1) + "s")
+    saved = read_file_bytes("v")
+    (opening, gap) = (each(openings), each(0ms, 45ms))
+    for code in Int(' ')..=Int('~') {
+      // A refusal has to be repeated, since it fades by itself.
+      if code == Int(' ') or opening == "x" { _ = press(game, opening) }
+      drawn = game.terminal_output().size
+      game.type_text("\x1b")
+      wait(gap)
+      game.type_bytes([u8(code)])
+      wait(200ms)
+      expect game.terminal_output().size == drawn
+    }
+
+    game.signal(:term)
+    expect game.wait_for_exit(1s) == 143 and read_file_bytes("v") == saved
+  })
+}
+
+test "any key but a character does the same straight after an Esc as after a pause" with scenarios {
+  set_time_limit(120s)
+  at_home(() => {
+    (hasty, patient) = (begin(1, "a"), begin(1, "b"))
+    opening = each("\r", "c", "q")
+    expect press(hasty, opening) == press(patient, opening)
+
+    // These are the arrows in both of their forms, Alt and an arrow, Esc, Enter, Tab and Ctrl-C.
+    key = each("\x1b[A", "\x1b[C", "\x1bOB", "\x1bOD", "\x1b[1;3C", "\x1b", "\r", "\t", "\x03")
+    hasty.type_text("\x1b")
+    wait(each(0ms, 45ms))
+    shown = press(hasty, key)
+    _ = press(patient, "\x1b")
+    expect shown == press(patient, key) and hasty.exit_code() == patient.exit_code()
+  })
+}
