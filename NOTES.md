@@ -28,6 +28,7 @@
 15. Until it opens, a festival can be called off, and then it's never held.
 16. Only that festival's musicians pay anything back, and none pays more than their fee.
 17. A signal that asks the game to stop saves my village, whether or not the terminal is taking output.
+18. A character typed with Alt never changes the village.
 
 ## Other rules that a player would notice
 - A new village runs as soon as its help is closed.
@@ -77,6 +78,8 @@
 - An order that's refused says why for four seconds, or until the next key.
 - Time stands still while a stall is being carried, on any page but the market, and while the window
   is too small.
+- Only the character straight after an Esc counts as typed with Alt. An arrow, Enter, Tab or a control
+  key is a key of its own, however soon it follows, and that Esc does its job too.
 - q asks whether to leave, and resizing neither answers the question nor hides it. A second q leaves,
   and Esc or Enter goes back to the market. Ctrl-C doesn't ask. In a window that's too small, the
   game's other keys do nothing.

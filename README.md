@@ -26,6 +26,9 @@ It needs a UTF-8 terminal of at least 80 by 24. A new village opens on a page of
 | s | Save now, from the market page |
 | q, twice | Save and quit |
 
+A character that's typed with Alt does nothing. A terminal sends Alt as an Esc before the key, so a
+character that comes within 50 ms of an Esc counts as typed with Alt.
+
 Each season earns up to three stars, for how well the cupboards were stocked. Left alone, the market
 freezes within a year. To start, try a third market day, move the stalls close together, and don't
 let coins lie in the toll box.
@@ -166,7 +169,7 @@ The numbers are those of the rules in NOTES.md.
 - Work, appetites, nerves, weather and the almanac. Whole years played by simple policies check that
   a tended market flourishes, that a neglected one freezes, and that at least 34 villages of 40
   freeze without festivals and then thaw with them.
-- The screens, and that each key does its job.
+- The screens, that each key does its job, and that a character typed with Alt does nothing.
 - That a game which keeps stopping plays out as one that never does, and when saves are made.
 - That a village saved before there was an `x` still opens, and that its musicians are found in its news.
 - That a full disk, a signal or a power cut leaves a whole save, and that a second game is kept out.

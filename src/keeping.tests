@@ -197,7 +197,8 @@ test "SIGTERM keeps the orders and the mark, and stopping at every step changes 
     go_on(edit game, 141, is_restless)
 
     // This ends on the almanac, whether or not it's open already.
-    almanac = press(game, "\x1ba")
+    _ = press(game, "\x1b")
+    almanac = press(game, "a")
     expect_all(almanac, ["Spring, year 1   ★★☆    steady       73% stocked", " 239 sales"])
     expect almanac.contains("The busiest coin is the Smooth Penny, with 19 sales.")
   })
@@ -346,6 +347,7 @@ test "no character that follows an Esc within 50 ms does anything, on any page" 
   at_home(() => {
     game = begin(1)
     _ = press(game, steps(56) + way_to(:cleo, 1) + "s")
+    wait(5s)  // "Saved." fades by itself.
     saved = read_file_bytes("v")
     (opening, gap) = (each(openings), each(0ms, 45ms))
     for code in Int(' ')..=Int('~') {

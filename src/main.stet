@@ -10,6 +10,7 @@ import system
 import terminal
 import extra/term_ui as ui
 import ./app { App }
+import ./keyboard { Keyboard }
 import ./ledger { Coin, Ledger }
 import ./output
 import ./stall { Stall }
@@ -59,10 +60,12 @@ fn run_on_screen(edit app: App, file: VillageFile?) -> ui.Ending {
 }
 
 fn run_and_save(edit app: App, file: VillageFile?, screen: terminal.Screen) -> ui.Ending {
-  ending = with ScreenIo = screen.io(), ScreenIo = output.CarefulSuspend {} {
+  ending = with ScreenIo = screen.io(),
+      ScreenIo = output.CarefulSuspend {},
+      ScreenIo = Keyboard {} {
     ui.run(
       edit app,
-      ui.Options { uses_mouse: false, uses_alt: false },
+      ui.Options { uses_mouse: false },
       (edit draft, edit provider) => with ui.View = edit provider { view.show(edit draft, file) },
     )
   }

@@ -77,6 +77,9 @@ pub fn show(edit game: App, file: VillageFile?) {
     file is none or old game.page == :leaving_anyway or VillageFile.save returned _
   }
 
+  // A character that's typed with Alt does nothing, and doesn't even take a notice down.
+  ui.intercept_keys(event => event is :key(:char(_), mods) and mods.has_alt)
+
   // Ctrl-Z saves before it suspends the game, since a hung terminal can trap it there.
   ui.on_event(event => {
     if event is :key(:char('z'), :ctrl) { _ = try_to_save(edit game, file) }

@@ -2,6 +2,7 @@
 import io
 import system { FakeDisk }
 import ./folk { Person }
+import ./keyboard
 import ./save
 import ./square { distance }
 import ./story
@@ -30,7 +31,7 @@ fn Player.screen(edit self) -> Text {
 
 // Returns the screen after these keys.
 fn Player.press(edit self, keys: Str) -> Text {
-  @session.send_keys(keys, uses_alt: false)
+  @session.send_keys(keyboard.keep_apart(keys).utf8_lossy())
   @screen()
 }
 
@@ -221,7 +222,8 @@ test "Enter picks a stall up and swaps it with another, and time waits meanwhile
 test "the key for one step waits too while a stall is being carried" {
   var player = Player.new()
   expect player.press("\r...").contains("Mon 1 Spring, year 1  at work")
-  expect player.press("\x1b.").contains("Mon 1 Spring, year 1  nightfall")
+  _ = player.press("\x1b")
+  expect player.press(".").contains("Mon 1 Spring, year 1  nightfall")
 }
 
 test "Esc leaves a stall where it was" {
@@ -657,14 +659,12 @@ test "a second q that can't save asks again, at any size" {
   var player = kept_game()
   Fs.free_bytes = 0
   player.session.resize(each((80, 24), (60, 20), (20, 4), (12, 8)))
-  for (key, expected) in [
-    ("q", "Leave the village? It will be saved."),
-    ("q", "Leave anyway? {disk_is_full}"),
-    (each("\x1bq", "\rq"), "Leave the village? It will be saved."),
-    ("q", "Leave anyway? {disk_is_full}"),
-  ] {
-    expect player.press(key).words().list().join(" ").contains("{expected} q leave esc stay")
-    expect not player.session.has_quit()
+  for round in 0..2 {
+    if round > 0 { _ = player.press(each("\x1b", "\r")) }
+    for expected in ["Leave the village? It will be saved.", "Leave anyway? {disk_is_full}"] {
+      expect player.press("q").words().list().join(" ").contains("{expected} q leave esc stay")
+      expect not player.session.has_quit()
+    }
   }
 
   _ = player.press("q")
