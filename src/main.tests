@@ -66,3 +66,37 @@ test "a seed that isn't a number is refused" {
   Env.arguments = ["--seed", "seven"]
   expect main() == 2
 }
+
+// Starts with these arguments and leaves, and returns all that was drawn and printed.
+fn sitting(arguments: [List<u8>]) -> Text {
+  Env.arguments = arguments.map(word => system.decode_file_name(word))
+  Stdout.out = []
+  Stdin.after(1s, "qq")
+  expect main() == 0
+  Stdout.out.utf8_lossy()
+}
+
+// The parts of a name that a shell or an option may make something of.
+const odd_parts: List<Text> = ["-", "--", "=", "v", " ", "é", "'", "\"", "\\", "$", "~", "*", "\n"]
+
+// These are two stray bytes, and the character by which the library spells the second of them.
+const raw_parts: List<List<u8>> = [[0xc3], [0xe9], [0xf4, 0x8f, 0xbb, 0xa9]]
+
+test "whatever a village is called, the parting line leads back to it" (first: u8, rest: List<u8>) {
+  run_as_written()
+  parts = odd_parts.map(part => copy part.bytes) + raw_parts
+  var name = copy parts[first % parts.size]
+  for choice in rest.first_items(3) { name.extend(parts[choice % parts.size]) }
+  if name == "-".bytes { name.push('v') }  // A dash alone is refused as a name.
+
+  printed = sitting([concat(["--village=", name])])
+  (_, some(option)) = printed.cut_text("To come back to this village, use ") else panic("no line")
+  if name.utf8() is none {
+    expect option == "the same --village option.\n"
+  } else {
+    words = shlex.split(option) else panic("a shell couldn't read it")
+    files = Fs.files.keys()
+    _ = sitting(words.map(word => copy word.bytes))
+    expect Fs.files.keys() == files  // Any other village would have a file of its own.
+  }
+}

@@ -25,3 +25,6 @@ def follow(name):
 assert follow(b"my town") == b"--village 'my town'"
 assert parting_line(b"caf\xe9") == b"To come back to this village, use the same --village option."
 assert follow(b"-v") == b"--village ./-v"
+
+for name in ["--seed", "-a b", "-é", "é", "it's", "~", "{a,b}", "$HOME", "*", "#", "a\nb", "\U0010fee9"]:
+    follow(name.encode())
