@@ -29,6 +29,7 @@
 16. Only that festival's musicians pay anything back, and none pays more than their fee.
 17. A signal that asks the game to stop saves my village, whether or not the terminal is taking output.
 18. A character typed with Alt never changes the village.
+19. An option that the parting line gives opens the village that I just left.
 
 ## Other rules that a player would notice
 - A new village runs as soon as its help is closed.
@@ -92,6 +93,8 @@
   doesn't try again. Ctrl-C and signals keep their statuses, and report a failure on standard error.
 - If the village's file is removed during a game, the next save puts it back. If something else has
   taken its place, that's left alone and the save fails.
+- The parting line gives `--village` as bash would read it in the same folder, with `./` before a name
+  that begins with `-`. If the name isn't UTF-8, it says to use the same option.
 - A village comes back on the market page, paused, with its marked coin, selected pitch and pace.
 - A file is refused if it's unreadable, empty, cut short, changed or not a village, if its coins or
   their histories are wrong, or if another game has it open, even through a symbolic link. So is a

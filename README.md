@@ -174,6 +174,7 @@ The numbers are those of the rules in NOTES.md.
 - That a village saved before there was an `x` still opens, and that its musicians are found in its news.
 - That a full disk, a signal or a power cut leaves a whole save, and that a second game is kept out.
   Both rest on the system's renames and locks.
+- That the option on the parting line opens the same village.
 - That a signal saves and ends a game whose terminal has hung, by test/hung_terminal.py.
 - That a village of 100 years saves and opens in under a second each, by slow/century.sh.
 

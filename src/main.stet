@@ -116,11 +116,18 @@ fn complain(path: Path, problem: Str) {
   Log.line("follow-one-coin: {path.display()}: {system.unquoted_line(problem)}")
 }
 
+fn way_back_to(file: cli.File) -> Text {
+  // A File's own text is no good here, since it escapes some bytes.
+  bytes = file.setting().exact_bytes()
+  name = bytes.utf8() else return "To come back to this village, use the same --village option."
+  folder = if name.starts_with("-") { "./" } else { "" }
+  "To come back to this village, use --village {shlex.quote("{folder}{name}")}"
+}
+
 fn main() -> u8 {
   options = cli.read<Options>("follow-one-coin") catch e { return cli.report(e) }
   if options.village is some(chosen) {
-    farewell = "To come back to this village, use --village {shlex.quote(chosen.text())}"
-    return play_kept(chosen.path(), options.seed, farewell)
+    return play_kept(chosen.path(), options.seed, way_back_to(chosen))
   }
 
   if options.seed is some(seed) {
