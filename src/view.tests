@@ -593,6 +593,44 @@ test "every page still works after decades, and a history gives its years" {
   expect player.press("\t\x1b[F").contains("Y1 Spr 2  Ada")
 }
 
+// The village that test/years.py plays.
+fn busy_game(years: Size) -> Player {
+  var player = Player.new()
+  _ = player.press(" 147")
+  edit game = player.game
+  across = List.filled(4, (1, 0))
+  tour = [(-4, -2)] + across + [(0, 1)] + List.filled(4, (-1, 0)) + [(0, 1)] + across
+  for _ in 0..4 * years {
+    for (columns, rows) in tour {
+      if game.page != :market { break }
+      for _ in 0..columns.abs() { game.move_cursor(columns.sign(), 0) }
+      for _ in 0..rows.abs() { game.move_cursor(0, rows.sign()) }
+      game.repair()
+      game.book_festival()
+      for _ in 0..20 {
+        if game.page == :market { game.step() }
+      }
+    }
+
+    game.turn_to(:market)
+  }
+
+  player
+}
+
+// The words in the right-hand panel of the page of coins, however they're broken into lines.
+fn biography(screen: Str) -> Text {
+  rows = screen.lines().filter_map(line => line.split_text("│").get(3))
+  rows.join(" ").words().list().join(" ")
+}
+
+test "both of an old coin's counts show in full" {
+  set_time_limit(120s)
+  var player = busy_game(years: 50)
+  expect biography(player.press("c"))
+    .contains("Has paid in 4,077 sales, and clinched 1,091 where the buyer had no coin to spare.")
+}
+
 test "marking and browsing don't change what happens" {
   var watcher = Player.new(), meddler = Player.new()
   _ = watcher.press(".".repeat(60))
