@@ -1,8 +1,10 @@
 // A Session runs the view with no terminal.
+import bytes
 import io
 import system { FakeDisk }
 import ./folk { Person }
 import ./keyboard
+import ./ledger { Holder, Payment }
 import ./save
 import ./square { distance }
 import ./story
@@ -629,6 +631,47 @@ test "both of an old coin's counts show in full" {
   var player = busy_game(years: 50)
   expect biography(player.press("c"))
     .contains("Has paid in 4,077 sales, and clinched 1,091 where the buyer had no coin to spare.")
+}
+
+// A Village has to be forged through its bytes, since nothing else can make up a history.
+data ForgedVillage { ledger: ForgedLedger, rest: bytes.Unknown }
+data ForgedLedger { coins: List<ForgedCoin>, payment_count: Int }
+data ForgedCoin { first_holder: Holder, holder: Holder, history: List<Payment> }
+
+ForgedVillage is bytes.Bytes
+
+// A new game, but Ada and Cleo have passed the Bent Penny back and forth in this many sales.
+fn with_counts(sales: Size, clinched: Size) -> Player {
+  var player = Player.new()
+  var progress = player.game.progress()
+  var town = bytes.try_decode<ForgedVillage>(bytes.encode(progress.village)) else panic("no ledger")
+  town.ledger.payment_count = sales
+  edit coin = town.ledger.coins[0]
+  for number in 1..=sales {
+    to = Holder.villager(if number % 2 == 1 { :cleo } else { :ada })
+    reason = ledger.Reason.sale(:baskets, number <= clinched)
+    coin.history.push(Payment { number, day: 0, from: coin.holder, to, amount: 1, reason })
+    coin.holder = to
+  }
+
+  progress.village = bytes.try_decode<Village>(bytes.encode(town)) else panic("a bad forgery")
+  player.game = App.resume(progress)
+  player
+}
+
+test "counts of any length up to six digits show in full, and no page is cut short" {
+  set_time_limit(120s)
+  counts = ["0", "10", "999", "1,000", "10,000", "999,999"]
+  sales = each(counts)
+  number = sales.replace(",", "").to_int() else panic("not a count")
+  (clinched, shown) = each((0, "0"), (number, sales))
+  var player = with_counts(number, clinched)
+  (market, almanac, coins) = (player.screen(), player.press("a"), player.press("c"))
+  expect market.contains("Has paid in {sales} sales")
+  expect biography(coins).contains(
+    "Has paid in {sales} sales, and clinched {shown} where the buyer had no coin to spare."
+  )
+  expect [market, almanac, coins].all(screen => not screen.contains("…"))
 }
 
 test "marking and browsing don't change what happens" {
