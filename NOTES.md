@@ -59,7 +59,8 @@
 - The toll is one coin from the fullest purse after each market, and may come out of a hoard. It isn't
   taken while the box holds eight coins or more.
 - The trade that a coin made possible is the sales that it paid in, and among those, the ones that it
-  clinched, where the buyer had no coin to spare.
+  clinched, where the buyer had no coin to spare. At 80 by 24, the page of coins shows both counts in
+  full up to 999,999.
 - A festival pays the four poorest villagers 1p each at once. The next day is a market of ten turns,
   whatever the market days are. It starts with everyone calm, or at worst uneasy.
 - `x` on the market page calls a festival off, even on its own morning. Its musicians pay 1p each back

@@ -47,8 +47,8 @@ fn biography(town: Village, id: CoinId) {
   coin = town.ledger.coins[id]
   trade = story.trade_of(coin)
   ui.label(sidebar.whereabouts(town, id))
-  ui.label(
-    "Has paid in {trade.sales.with_noun("sale", "sales")}, and clinched {trade.tight}",
+  ui.text(
+    "Has paid in {trade.sales.with_noun("sale", "sales")}, and clinched {trade.tight.with_commas()}",
     style: look.gold,
   )
   ui.label("where the buyer had no coin to spare.", style: look.gold)
