@@ -768,3 +768,34 @@ test "Ctrl-Z saves on any page and at any size, without a word" {
   screen = player.screen()
   expect player.press("\x1a") == screen and saved_moment() == (0, :resting)
 }
+
+const leaky_advice = "Cleo's stall is leaky. Select it, and r repairs it for 1p."
+
+test "a refusal or Saved. that the season's end takes off the screen stays gone" {
+  var player = kept_game()
+  (key, notice) = each(("x", none_booked), ("s", saved_notice))
+  expect player.press(".".repeat(111) + " {key}").contains(notice)
+  player.wait(10s)
+  expect player.screen().contains("Seasons") and player.press("\r").contains(leaky_advice)
+}
+
+test "a refusal stays gone after the window has been too small" {
+  var player = Player.new()
+  market = player.press(" ")
+  expect player.press("x").contains(none_booked)
+  player.session.resize((60, 20))
+  player.wait(10s)
+  player.session.resize((80, 24))
+  expect player.screen() == market
+}
+
+test "a save that fails at a season's end is reported on the almanac, and then on the market" {
+  var player = kept_game()
+  _ = player.press(".".repeat(111))
+  io.save("v", "something else")
+  failure = "Couldn't save: something else has changed its file."
+  expect player.press(".").contains(failure)
+  player.wait(10s)
+  market = player.press("\r")
+  expect market.contains("toll box") and market.contains(failure)
+}
