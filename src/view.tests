@@ -799,3 +799,50 @@ test "a save that fails at a season's end is reported on the almanac, and then o
   market = player.press("\r")
   expect market.contains("toll box") and market.contains(failure)
 }
+
+type Happening = order(u8) | browse(u8) | resize(Bool) | wait
+
+// What the market page has in place of its advice, if anything.
+fn Player.notice_in(self, screen: Str) -> Text? {
+  if not screen.contains("1-7 days") { return none }
+  status = screen.lines()[least_rows - 2].trim()
+  if status == advice.for_village(@game.village) { none } else { copy status }
+}
+
+test "a notice appears only at an order, or once for a season's failed save" (
+  happenings: List<Happening>,
+) {
+  var player = Player.new(), is_owed = false
+  player.file = village_file.open("v", must_be_new: true).0
+  is_full = each(false, true)
+  if is_full { Fs.free_bytes = 0 }
+
+  // The game is running, and its season ends at the first wait on the market page.
+  for _ in 0..111 { player.game.step() }
+  var before: Text? = none
+  for happening in happenings.first_items(20) {
+    (page, day) = (player.game.page, player.game.village.day)
+    match happening {
+      :order(choice) => player.session.send_keys(["x", "r", "s"][choice % 3])
+      :browse(choice) => {
+        // Enter would pick up a stall on the market page, and a second q would leave.
+        key = ["c", "a", "?", "q", "\x1b", "\x1b"][choice % 6]
+        if not (key == "q" and page == :leaving) { player.session.send_keys(key) }
+      }
+      :resize(shrinks) => player.session.resize(if shrinks { (60, 20) } else { (80, 24) })
+      :wait => player.wait(1s)
+    }
+
+    screen = player.screen()
+    notice = player.notice_in(screen)
+    if day < calendar.season_days <= player.game.village.day { is_owed = is_full }
+    if is_owed and screen.contains("1-7 days") {
+      expect notice == disk_is_full
+      is_owed = false
+    } else if happening is not :order(_) {
+      expect notice is none or notice == before
+    }
+
+    before = notice
+  }
+}
