@@ -77,7 +77,8 @@
   coins are moving briskly is "famished", and earns none.
 - The almanac gives a season's verdict, and how often a coin was spent per week, once a week of it
   has passed. On its chart, a bar is full at ×5, and only the caption shows more.
-- An order that's refused says why for four seconds, or until the next key.
+- An order that's refused says why for four seconds, or until the next key. Once a refusal or "Saved."
+  has left the screen, as at a season's end or in a window that's too small, it stays gone.
 - Time stands still while a stall is being carried, on any page but the market, and while the window
   is too small.
 - Only the character straight after an Esc counts as typed with Alt. An arrow, Enter, Tab or a control
@@ -90,7 +91,8 @@
 - After a signal, a terminal has two seconds to take output again. If it doesn't, the game ends without
   clearing its screen.
 - A save that fails says why on the market page, as a refused order does, and on the almanac until a
-  save works. If the second q can't save, it asks "Leave anyway?", where q leaves with status 1 and
+  save works. One that fails at a season's end is said on the market page when that's next seen.
+  If the second q can't save, it asks "Leave anyway?", where q leaves with status 1 and
   doesn't try again. Ctrl-C and signals keep their statuses, and report a failure on standard error.
 - If the village's file is removed during a game, the next save puts it back. If something else has
   taken its place, that's left alone and the save fails.

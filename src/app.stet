@@ -40,6 +40,8 @@ pub type App {
   pub readonly notice: Text = "",
   // This tells a notice from an earlier one with the same words.
   pub readonly notices_dismissed: Size = 0,
+  // A notice that's raised away from the market page waits for its turn on the screen.
+  was_notice_shown: Bool = false,
   // What went wrong, if the latest save failed.
   pub readonly save_failure: Text? = none,
 }
@@ -206,6 +208,13 @@ pub fn App.record_failed_save(edit self, reason: Str) {
 pub fn App.dismiss_notice(edit self) {
   @notice.clear()
   @notices_dismissed += 1
+  @was_notice_shown = false
+}
+
+pub fn App.record_notice_shown(edit self) { @was_notice_shown = true }
+
+pub fn App.dismiss_notice_if_shown(edit self) {
+  if @was_notice_shown { @dismiss_notice() }
 }
 
 fn App.explain(edit self, refusal: Refusal) {

@@ -87,7 +87,11 @@ pub fn show(edit game: App, file: VillageFile?) {
   })
 
   ui.with_size((columns, rows) => {
-    if columns < least_columns or rows < least_rows { return small_window(edit game, file) }
+    is_small = columns < least_columns or rows < least_rows
+
+    // Once a notice has left the screen, it stays gone.
+    if is_small or game.page != :market { game.dismiss_notice_if_shown() }
+    if is_small { return small_window(edit game, file) }
 
     header(game)
     match game.page {
@@ -128,10 +132,7 @@ fn small_window(edit game: App, file: VillageFile?) {
   ui.text(
     "The village needs a window of {least_columns} by {least_rows}. It will wait, or q quits."
   )
-  if ui.is_pressed(:char('q')) {
-    game.dismiss_notice()  // The status line isn't there to do it.
-    game.turn_to(:leaving)
-  }
+  if ui.is_pressed(:char('q')) { game.turn_to(:leaving) }
 }
 
 // It asks first, since q is next to the keys for market days. The lines wrap in a small window.
@@ -274,6 +275,7 @@ fn news_lines(town: Village) -> List<List<Run>> {
 fn status_line(edit game: App) {
   if not game.notice.is_empty() {
     ui.label(game.notice, style: if game.notice == saved_notice { look.gold } else { look.alarm })
+    game.record_notice_shown()
 
     // Each notice has a timer of its own, so that it gets its full time.
     if ui.after("notice {game.notices_dismissed}", notice_time) { game.dismiss_notice() }
