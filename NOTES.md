@@ -1,10 +1,10 @@
 # Notes
 
 ## Open questions
-- When a festival is called off, what of a musician whose purse is empty, or all hoarded? The ticket
-  has each pay 1p back, but rule 3 forbids that. So they pay nothing and owe nothing, and the news
-  gives what the box really got, even 0p. With `--seed 1`, 25 steps, f and x get 3p back, as Hal hoards
-  his fee. Should a refund come out of a hoard, as the toll may?
+- What should the parting line say if the village's name has a tab, a carriage return or an Esc in it?
+  The ticket keeps the line as it was for any UTF-8 name, so it prints those as they are. Its bytes are
+  right, but a terminal acts on them, so what's copied from the screen may name another file, against
+  rule 19. Should such a name get "use the same --village option" too?
 
 ## What must always hold
 1. Every coin has exactly one holder, and no coin is ever made or lost.
@@ -66,6 +66,8 @@
 - `x` on the market page calls a festival off, even on its own morning. Its musicians pay 1p each back
   at once, in the order that the news named them, with the coin that they'd spend next, if they have
   one. That's a "refund", which isn't a sale, and may take the box past eight coins.
+- A refund never comes out of a hoard. A musician whose purse is empty or all hoarded pays nothing and
+  owes nothing, and the news gives what the box really got, even 0p.
 - The day of a festival that's called off is an ordinary one, and nobody is cheered or upset. Another
   can be booked at once, and hires afresh.
 - From a festival's opening through that day's nightfall, `x` is refused as too late. It's also refused
