@@ -77,15 +77,6 @@ pub fn show(edit game: App, file: VillageFile?) {
     file is none or old game.page == :leaving_anyway or VillageFile.save returned _
   }
 
-  // A character that's typed with Alt does nothing, and doesn't even take a notice down.
-  ui.intercept_keys(event => event is :key(:char(_), mods) and mods.has_alt)
-
-  // Ctrl-Z saves before it suspends the game, since a hung terminal can trap it there.
-  ui.on_event(event => {
-    if event is :key(:char('z'), :ctrl) { _ = try_to_save(edit game, file) }
-    false
-  })
-
   ui.with_size((columns, rows) => {
     is_small = columns < least_columns or rows < least_rows
 
@@ -118,6 +109,13 @@ pub fn show(edit game: App, file: VillageFile?) {
     }
 
     page_keys(edit game)
+  })
+
+  // Ctrl-Z saves before it suspends the game, since a hung terminal can trap it there.
+  // This comes last, since it costs a pass of the view for each key that gets this far.
+  ui.on_event(event => {
+    if event is :key(:char('z'), :ctrl) { _ = try_to_save(edit game, file) }
+    false
   })
 }
 
@@ -281,8 +279,9 @@ fn status_line(edit game: App) {
     if ui.after("notice {game.notices_dismissed}", notice_time) { game.dismiss_notice() }
 
     // It answers the last key, so the next one takes it down before doing its own job.
-    ui.intercept_keys(_ => {
-      game.dismiss_notice()
+    // A character that's typed with Alt doesn't even do that.
+    ui.intercept_keys(event => {
+      if not (event is :key(:char(_), mods) and mods.has_alt) { game.dismiss_notice() }
       false
     })
   } else if game.carried is some(owner) {
