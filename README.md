@@ -39,12 +39,13 @@ less than 4p. The news says how much.
 
 ## Keeping a village
 Your village is kept in `.follow-one-coin` in the folder that HOME names, unless you choose a file.
-It's saved at each season's end, when you press `s` or Ctrl-Z, and when you leave, whether by q, Ctrl-C,
-a signal or closing the terminal. It comes back paused, just as you left it. A crash loses only what came
-after the last save. A file that's damaged, or open in another game, is refused and left as it is.
+It's saved at each season's end, when you press `s` or Ctrl-Z, and when you leave, whether by q,
+Ctrl-C, SIGTERM, SIGHUP, SIGINT, SIGQUIT or closing the terminal. It comes back paused, just as you left
+it. A crash loses only what came after the last save. A file that's damaged, or open in another game, is
+refused and left as it is.
 
-**If the terminal hangs,** keys may wait until it takes output again. SIGTERM, SIGHUP, SIGINT and SIGQUIT
-don't wait: each saves the village, and ends the game within ten seconds.
+**If the terminal hangs,** keys may wait until it takes output again. Those four signals don't wait:
+each saves the village, and ends the game within ten seconds.
 
 **To start afresh,** leave the game, and remove or rename that file. Or name a new one with `--village`.
 
