@@ -1,11 +1,5 @@
 # Notes
 
-## Open questions
-- What should the parting line say if the village's name has a tab, a carriage return or an Esc in it?
-  The ticket keeps the line as it was for any UTF-8 name, so it prints those as they are. Its bytes are
-  right, but a terminal acts on them, so what's copied from the screen may name another file, against
-  rule 19. Should such a name get "use the same --village option" too?
-
 ## What must always hold
 1. Every coin has exactly one holder, and no coin is ever made or lost.
 2. A coin's history is an unbroken chain of actual payments, from its first holder to its present one.
@@ -99,7 +93,7 @@
 - If the village's file is removed during a game, the next save puts it back. If something else has
   taken its place, that's left alone and the save fails.
 - The parting line gives `--village` as bash would read it in the same folder, with `./` before a name
-  that begins with `-`. If the name isn't UTF-8, it says to use the same option.
+  that begins with `-`. It prints a UTF-8 name's own bytes, and for any other says to use the same option.
 - A village comes back on the market page, paused, with its marked coin, selected pitch and pace.
 - A file is refused if it's unreadable, empty, cut short, changed or not a village, if its coins or
   their histories are wrong, or if another game has it open, even through a symbolic link. So is a

@@ -47,6 +47,11 @@ refused and left as it is.
 **If the terminal hangs,** keys may wait until it takes output again. Those four signals don't wait:
 each saves the village, and ends the game within ten seconds.
 
+If something else has changed the village's file, move that file away and press `s` to save the game.
+
+A name with a tab, a carriage return or an Esc may not copy correctly from the parting line, so come
+back with the option that you started with.
+
 **To start afresh,** leave the game, and remove or rename that file. Or name a new one with `--village`.
 
 An empty file, with `.lock` added to the name, stays beside each village. It never needs removing,
