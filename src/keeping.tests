@@ -1,55 +1,12 @@
 // These leave villages and come back to them, running the real main on a simulated machine.
-import extra/tui
 import server/scenarios {
   HostProcess, main_host, read_file_bytes, run_command, set_disk_fault, start_command, wait,
   write_file,
 }
 import ./folk { Person }
 import ./main
-import ./village { Village }
-
-fn at_home(scene: fn()) {
-  scenarios.run(main.main, autostart: false, settings: ["HOME=home"], () => {
-    main_host().edit_disk(disk => for folder in ["home", "d"] { disk.folders[folder] = true })
-    scene()
-  })
-}
-
-fn launch(arguments: Str) -> HostProcess {
-  game = start_command(arguments, has_terminal: true)
-  wait(1s)
-  game
-}
-
-// A new game in this file, paused on the market before its first step.
-fn begin(seed: Int, file: Str = "v") -> HostProcess {
-  game = launch("--seed {seed} --village {file}")
-  _ = press(game, "\r ")
-  game
-}
-
-fn screen(game: HostProcess) -> Text {
-  var pane = tui.Pane.new(80, 24, 0)
-  _ = pane.push(game.terminal_output().bytes)
-  pane.frame(0).text()
-}
-
-// Returns the screen after these keys.
-fn press(game: HostProcess, keys: Str) -> Text {
-  game.type_text(keys)
-  wait(500ms)
-  screen(game)
-}
-
-fn steps(count: Size) -> Text { ".".repeat(count) }
-
-// The arrow keys that lead from the top left corner, which they go to first, to this seller.
-fn way_to(seller: Person, seed: Int) -> Text {
-  pitch = Village.new(seed).square.pitch_of(seller)
-  "\x1b[A\x1b[D".repeat(4) + "\x1b[C".repeat(pitch.column) + "\x1b[B".repeat(pitch.row)
-}
-
-const to_the_well: Text = "\x1b[A\x1b[D".repeat(4) + "\x1b[C\x1b[C\x1b[B"
+import ./testing/keys { alt, ctrl_c, down, esc, left, right, steps, to_the_well, up, way_to }
+import ./testing/machine { at_home, begin, launch, press, screen }
 
 fn expect_all(shown: Str, parts: [Str]) {
   for part in parts { expect shown.contains(part) }
@@ -79,7 +36,7 @@ test "a village that's left with q comes back at the same turn of its market" wi
 test "Ctrl-C saves, and shoppers keep their outdated notes" with scenarios {
   at_home(() => {
     first = begin(1557)
-    _ = press(first, steps(46) + "\x03")
+    _ = press(first, steps(46) + ctrl_c)
     expect first.exit_code() == 130
 
     game = launch("--village v")
@@ -95,7 +52,7 @@ test "a festival can be called off after coming back, and stays called off" with
   at_home(() => {
     _ = press(begin(1), "fqq")
     second = launch("--village v")
-    to_crooked = "c" + "\x1b[B".repeat(16)
+    to_crooked = "c" + down.repeat(16)
     (market, coins) = (press(second, "x"), press(second, to_crooked))
     expect market.contains("The festival is called off. The toll box gets 4p back.")
     expect coins.contains("Ivy  → Box  refund")
@@ -189,7 +146,7 @@ test "SIGTERM keeps the orders and the mark, and stopping at every step changes 
 
     var game = launch("--village v")
     expect_all(screen(game), ["◆ The Lucky Penny", "With Ada", "4[Thu]"])
-    expect press(game, "\x1b[D").contains("The toll box  0p")
+    expect press(game, left).contains("The toll box  0p")
 
     is_restless = each(false, true)
     go_on(edit game, 3, is_restless)
@@ -197,7 +154,7 @@ test "SIGTERM keeps the orders and the mark, and stopping at every step changes 
     go_on(edit game, 141, is_restless)
 
     // This ends on the almanac, whether or not it's open already.
-    _ = press(game, "\x1b")
+    _ = press(game, esc)
     almanac = press(game, "a")
     expect_all(almanac, ["Spring, year 1   ★★☆    steady       73% stocked", " 239 sales"])
     expect almanac.contains("The busiest coin is the Smooth Penny, with 19 sales.")
@@ -249,14 +206,14 @@ test "however a game ends on a full disk, it says so, and the earlier save is ke
     set_disk_fault(:full)
     expect press(first, "s").contains("Couldn't save: the disk is full.")
     expect press(first, "qq").contains("Leave anyway?")
-    expect press(first, "\x1b").contains("toll box")
+    expect press(first, esc).contains("toll box")
     status = match each(Exit.all) {
       :leave_anyway => {
         first.type_text("qqq")
         1
       }
       :ctrl_c => {
-        first.type_text("\x03")
+        first.type_text(ctrl_c)
         130
       }
       :sigterm => {
@@ -313,9 +270,6 @@ test "every page comes back as it was, with shoppers partway along the lanes" wi
   })
 }
 
-// A terminal sends Alt as an Esc before the key.
-fn alt(key: Str) -> Text { "\x1b{key}" }
-
 test "Alt with a key gives no order, turns no page and drops no stall" with scenarios {
   at_home(() => {
     game = begin(1)
@@ -323,7 +277,7 @@ test "Alt with a key gives no order, turns no page and drops no stall" with scen
     for key in ["f", "1", "c"] { expect press(game, alt(key)) == market }
     expect press(game, "\r").contains("Choose a pitch for Ada's stall")
     expect press(game, alt("b")).contains("Choose a pitch for Ada's stall")
-    expect press(game, "\x1b") == market
+    expect press(game, esc) == market
     expect press(game, "f").contains("Ivy, Dov, Bram, Edie.")
   })
 }
@@ -354,7 +308,7 @@ test "no character that follows an Esc within 50 ms does anything, on any page" 
       // A refusal has to be repeated, since it fades by itself.
       if code == Int(' ') or opening == "x" { _ = press(game, opening) }
       drawn = game.terminal_output().size
-      game.type_text("\x1b")
+      game.type_text(esc)
       wait(gap)
       game.type_bytes([u8(code)])
       wait(200ms)
@@ -374,11 +328,11 @@ test "any key but a character does the same straight after an Esc as after a pau
     expect press(hasty, opening) == press(patient, opening)
 
     // These are the arrows in both of their forms, Alt and an arrow, Esc, Enter, Tab and Ctrl-C.
-    key = each("\x1b[A", "\x1b[C", "\x1bOB", "\x1bOD", "\x1b[1;3C", "\x1b", "\r", "\t", "\x03")
-    hasty.type_text("\x1b")
+    key = each(up, right, "\x1bOB", "\x1bOD", "\x1b[1;3C", esc, "\r", "\t", ctrl_c)
+    hasty.type_text(esc)
     wait(each(0ms, 45ms))
     shown = press(hasty, key)
-    _ = press(patient, "\x1b")
+    _ = press(patient, esc)
     expect shown == press(patient, key) and hasty.exit_code() == patient.exit_code()
   })
 }

@@ -2,6 +2,7 @@
 import sockets { FakeSignals }
 import system { FakeDisk, FakeEnv, FakeLog, FakeStdin, FakeStdout }
 import unix { FakeTerminal }
+import ./testing/keys { ctrl_c, esc }
 
 // These games aren't saved. keeping.tests has those that are.
 fn with_a_seed() -> FakeEnv {
@@ -30,7 +31,7 @@ test "q quits, and the terminal is put back" {
 test "in a small window, it ends only at the second q in a row" {
   run_as_written()
   (Terminal.columns, Terminal.rows) = (60, 20)
-  for i, key in ["q", "\x1b", "q", "q"] { Stdin.after(1s * (i + 1), key) }
+  for i, key in ["q", esc, "q", "q"] { Stdin.after(1s * (i + 1), key) }
   start = Clock.monotonic()
   expect main() == 0 and Clock.monotonic() - start >= 4s
 }
@@ -38,7 +39,7 @@ test "in a small window, it ends only at the second q in a row" {
 test "Ctrl-C isn't a success" {
   run_as_written()
   Terminal.columns = each(80, 60)
-  Stdin.after(1s, "\x03")
+  Stdin.after(1s, ctrl_c)
   expect main() == 130
 }
 

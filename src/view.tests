@@ -3,46 +3,14 @@ import bytes
 import io
 import system { FakeDisk }
 import ./folk { Person }
-import ./keyboard
 import ./ledger { Holder, Payment }
 import ./save
 import ./square { distance }
 import ./story
+import ./testing/keys { ctrl_z, down, end_key, esc, left, right, steps, up }
+import ./testing/players { Player, kept_game }
 
 with Fs, Disk, FileInfo, FileControl = FakeDisk.new()
-
-const up = "\x1b[A"
-const down = "\x1b[B"
-const right = "\x1b[C"
-const left = "\x1b[D"
-
-// In the village of seed 1, the cursor starts on Ada, with the well on her left and Dov above her.
-type Player { game: App, session: ui.Session, file: VillageFile? = none }
-
-fn Player.new(size: (Int, Int) = (80, 24), seed: Int = 1) -> Player {
-  var player = Player { game: App.new(seed), session: ui.Session.new(size) }
-  _ = player.press("\r")
-  player
-}
-
-fn Player.screen(edit self) -> Text {
-  edit game = @game
-  file = @file
-  @session.render((edit provider) => with ui.View = edit provider { show(edit game, file) }).text()
-}
-
-// Returns the screen after these keys.
-fn Player.press(edit self, keys: Str) -> Text {
-  @session.send_keys(keyboard.keep_apart(keys).utf8_lossy())
-  @screen()
-}
-
-fn Player.wait(edit self, time: Duration) {
-  for _ in 0..time.ms() / tick.ms() {
-    @session.advance(tick)
-    _ = @screen()
-  }
-}
 
 test "the square shows every stall with its price, shelf, cupboard and purse" {
   var player = Player.new()
@@ -224,13 +192,13 @@ test "Enter picks a stall up and swaps it with another, and time waits meanwhile
 test "the key for one step waits too while a stall is being carried" {
   var player = Player.new()
   expect player.press("\r...").contains("Mon 1 Spring, year 1  at work")
-  _ = player.press("\x1b")
+  _ = player.press(esc)
   expect player.press(".").contains("Mon 1 Spring, year 1  nightfall")
 }
 
 test "Esc leaves a stall where it was" {
   var player = Player.new()
-  _ = player.press("\r" + up + "\x1b")
+  _ = player.press("\r" + up + esc)
   expect player.game.village.square == App.new(1).village.square and player.game.carried is none
 }
 
@@ -243,9 +211,9 @@ fn future(take town: Village) -> List<ledger.Coin> {
 
 test "picking a stall up, and leaving it or putting it back, changes nothing at any time of day" {
   var player = Player.new()
-  _ = player.press(".".repeat(each(0, 5, 10)))
+  _ = player.press(steps(each(0, 5, 10)))
   before = copy player.game.village
-  _ = player.press(each("\r", "\r{up}\x1b", "\r{left}\r", "\r\r"))
+  _ = player.press(each("\r", "\r{up}{esc}", "\r{left}\r", "\r\r"))
   expect future(player.game.village) == future(before)
 }
 
@@ -316,24 +284,24 @@ test "a festival that's called off on its own morning leaves an ordinary day" {
 test "it's too late for x from a festival's opening through its nightfall" {
   var player = Player.new()
   expect player.press(" f...x").contains(too_late) and player.box().is_empty()
-  expect player.press(".".repeat(11)).contains("nightfall") and player.press("x").contains(too_late)
+  expect player.press(steps(11)).contains("nightfall") and player.press("x").contains(too_late)
   expect player.press(".").contains("Wed 3 Spring") and player.press("x").contains(none_booked)
 }
 
 test "refunds may take the box past eight coins, and then no toll is taken" {
   var player = Player.new()
-  expect player.press(" " + ".".repeat(93)).contains("Tue 23 Spring, year 1  market ▪▪▪▪▪▪")
+  expect player.press(" " + steps(93)).contains("Tue 23 Spring, year 1  market ▪▪▪▪▪▪")
   expect player.box().size == 8 and player.press("f").contains("Ada, Cleo, Hal, Edie.")
   expect player.press(".").contains("nightfall") and player.box().size == 5
   expect player.press("x{left}").contains("The toll box  9p")
-  expect player.press(".".repeat(15)).contains("Sat 27 Spring, year 1  nightfall")
+  expect player.press(steps(15)).contains("Sat 27 Spring, year 1  nightfall")
   expect player.box().size == 9
 }
 
 test "the news says what the box really got, when Hal has spent his fee or is hoarding it" {
   (before, after, kept) = each((4, 7, 0), (25, 0, 1))
   var player = Player.new()
-  screen = player.press(" {".".repeat(before)}f{".".repeat(after)}x")
+  screen = player.press(" {steps(before)}f{steps(after)}x")
   expect screen.contains("The festival is called off. The toll box gets 3p back.")
   expect player.game.village.coins(:hal) == kept
 }
@@ -343,7 +311,7 @@ test "x does nothing on other pages, or in a small window" {
   market = player.press(" f")
   for key in ["c", "a", "?", "q"] {
     page = player.press(key)
-    expect player.press("x") == page and player.press("\x1b") == market
+    expect player.press("x") == page and player.press(esc) == market
   }
 
   player.session.resize((60, 20))
@@ -372,12 +340,12 @@ test "a refusal that's repeated gets its full time again" {
 
 test "what a key shows doesn't depend on how recently an order was refused" (choices: List<u8>) {
   // Both games stay paused, so all that the patient player's waiting does is let a notice fade.
-  keys = [up, down, left, right, "\r", "\x1b", "f", "x", "r", "m", "1", ".", "+", "c", "a", "?"]
+  pool = [up, down, left, right, "\r", esc, "f", "x", "r", "m", "1", ".", "+", "c", "a", "?"]
   var hasty = Player.new(), patient = Player.new()
   expect hasty.press(" ") == patient.press(" ")
 
   // About half of the keys are pressed twice.
-  presses = choices.flat_map(choice => List.filled(1 + choice % 2, keys[choice % keys.size]))
+  presses = choices.flat_map(choice => List.filled(1 + choice % 2, pool[choice % pool.size]))
   for key in presses.first_items(20) {
     expect hasty.press(key) == patient.press(key)
 
@@ -424,7 +392,7 @@ test "any coin can be marked from the list, and time waits meanwhile" {
   expect player.press("c" + down.repeat(23)).contains("The Wishing Penny")
   player.wait(5s)
   expect player.press("\r").contains("◆ The Wishing Penny") and player.game.village.day == 0
-  expect player.press("c" + up + "\x1b").contains("◆ The Wishing Penny")
+  expect player.press("c" + up + esc).contains("◆ The Wishing Penny")
 }
 
 test "a long history scrolls back to the coin's first holder" {
@@ -432,7 +400,7 @@ test "a long history scrolls back to the coin's first holder" {
   while player.game.village.ledger.coins[1].history.size < 20 { player.game.step() }
   player.game.turn_to(:market)
   expect not player.press("c" + down).contains("First held")
-  expect player.press("\t\x1b[F").contains("First held by Ada")
+  expect player.press("\t{end_key}").contains("First held by Ada")
 }
 
 test "the market page says how trade stands, and what might help" {
@@ -451,7 +419,7 @@ test "the almanac opens at the end of a season, and waits to be read" {
   player.wait(30s)
   expect player.game.village.day == calendar.season_days
   expect player.screen().contains("Spring, year 1   {rating}")
-  _ = player.press("\x1b")
+  _ = player.press(esc)
   player.wait(1s)
   expect player.press("a").contains("Summer, year 1   so far")
 }
@@ -467,7 +435,7 @@ test "the help fits the smallest window" {
 test "q asks before it quits" {
   var player = Player.new()
   expect player.press("q").contains("Leave the village?")
-  expect player.press("\x1b").contains("toll box") and not player.session.has_quit()
+  expect player.press(esc).contains("toll box") and not player.session.has_quit()
   _ = player.press("qq")
   expect player.session.has_quit()
 }
@@ -481,7 +449,7 @@ test "q asks in a small window too, and the village goes on waiting" {
   expect not player.session.has_quit()
   expect screen.contains(question) and screen.contains("q leave  esc stay")
   player.wait(5s)
-  expect player.press(each("\x1b", "\r")).contains("needs a window of 80 by 24")
+  expect player.press(each(esc, "\r")).contains("needs a window of 80 by 24")
   expect player.press("q").contains(question) and not player.session.has_quit()
   _ = player.press("q")
   expect player.session.has_quit() and player.game.village.day == 0
@@ -497,7 +465,7 @@ test "resizing neither answers the question nor hides it" {
     expect player.screen().contains(question)
   }
 
-  expect player.press("\x1b") == market and not player.session.has_quit()
+  expect player.press(esc) == market and not player.session.has_quit()
 }
 
 test "other keys do nothing in a small window, whether or not it's asking" {
@@ -506,14 +474,14 @@ test "other keys do nothing in a small window, whether or not it's asking" {
   player.session.resize((60, 20))
   small = player.screen()
   expect player.press("ca?fxrm1. +\t{down}") == small
-  if not small.contains(question) { expect player.press(each("\r", "\x1b")) == small }
+  if not small.contains(question) { expect player.press(each("\r", esc)) == small }
   player.session.resize((80, 24))
   expect player.screen() == page
 }
 
 test "staying leaves the same game in a small window as in a large one" {
   var small = Player.new(), large = Player.new()
-  (first, answer) = (each("", " ", "\r", "r", "c{down}", "a", "?"), each("\r", "\x1b"))
+  (first, answer) = (each("", " ", "\r", "r", "c{down}", "a", "?"), each("\r", esc))
   expect small.press(first) == large.press(first)
   small.session.resize((60, 20))
   _ = small.press("q{answer}")
@@ -527,7 +495,7 @@ test "on any page and at any size, only a q that answers the question quits" (
   gestures: List<Gesture>,
 ) {
   sizes = [(60, 20), (80, 24), (79, 24), (80, 23), (200, 60), (20, 3), (12, 8)]
-  keys = ["\x1b", "\r", "c", "a", "?", "f", "x", "r", "m", "1", ".", " ", "+", up]
+  pool = [esc, "\r", "c", "a", "?", "f", "x", "r", "m", "1", ".", " ", "+", up]
   var player = Player.new(), is_small = false, is_asked = false
   var screen = player.press(each("", "\r", "c", "a", "?"))
   for gesture in gestures.first_items(30) {
@@ -539,9 +507,11 @@ test "on any page and at any size, only a q that answers the question quits" (
         is_asked = true
       }
       :press_other(choice) => {
-        key = keys[choice % keys.size]
+        key = pool[choice % pool.size]
         screen = player.press(key)
-        if key is "\x1b" | "\r" or (not is_small and key is "c" | "a" | "?") { is_asked = false }
+        if key == esc or key == "\r" or (not is_small and key is "c" | "a" | "?") {
+          is_asked = false
+        }
       }
       :resize(choice) => {
         (columns, rows) = sizes[choice % sizes.size]
@@ -592,7 +562,7 @@ test "every page still works after decades, and a history gives its years" {
   expect player.screen().contains("Spring, year 70")
   expect player.press("a").contains("Winter, year 69")
   expect player.press("c").contains("Y69 ")
-  expect player.press("\t\x1b[F").contains("Y1 Spr 2  Ada")
+  expect player.press("\t{end_key}").contains("Y1 Spr 2  Ada")
 }
 
 // The village that test/years.py plays.
@@ -676,19 +646,11 @@ test "counts of any length up to six digits show in full, and no page is cut sho
 
 test "marking and browsing don't change what happens" {
   var watcher = Player.new(), meddler = Player.new()
-  _ = watcher.press(".".repeat(60))
+  _ = watcher.press(steps(60))
   _ = meddler.press(".m{left}mc{down}\raa??.{right}m+".repeat(30))
   (watched, meddled) = (watcher.game.village.ledger, meddler.game.village.ledger)
   expect watched.payment_count > 0 and watched.coins == meddled.coins
   expect future(watcher.game.village) == future(meddler.game.village)
-}
-
-// A paused game that's kept in the file v, and hasn't been saved yet.
-fn kept_game() -> Player {
-  var player = Player.new()
-  player.file = village_file.open("v", must_be_new: true).0
-  _ = player.press(" ")
-  player
 }
 
 fn saved_moment() -> (Size, village.Phase) {
@@ -717,7 +679,7 @@ test "s says so if the village isn't kept" {
 
 test "a season's end is saved, whether a key or the clock brings it" {
   var player = kept_game()
-  _ = player.press(".".repeat(111))
+  _ = player.press(steps(111))
   expect not io.exists("v")
   _ = player.press(each(".", " "))
   player.wait(1s)
@@ -727,7 +689,7 @@ test "a season's end is saved, whether a key or the clock brings it" {
 test "a failure stays on the almanac until a save works, and the game goes on" {
   var player = kept_game()
   Fs.free_bytes = 0
-  _ = player.press(".".repeat(112))
+  _ = player.press(steps(112))
   player.wait(5s)
   expect player.screen().contains("Seasons") and player.screen().contains(disk_is_full)
   expect player.press("\r.").contains("Mon 1 Summer, year 1  nightfall")
@@ -741,7 +703,7 @@ test "a second q that can't save asks again, at any size" {
   Fs.free_bytes = 0
   player.session.resize(each((80, 24), (60, 20), (20, 4), (12, 8)))
   for round in 0..2 {
-    if round > 0 { _ = player.press(each("\x1b", "\r")) }
+    if round > 0 { _ = player.press(each(esc, "\r")) }
     for expected in ["Leave the village? It will be saved.", "Leave anyway? {disk_is_full}"] {
       expect player.press("q").words().list().join(" ").contains("{expected} q leave esc stay")
       expect not player.session.has_quit()
@@ -755,7 +717,7 @@ test "a second q that can't save asks again, at any size" {
 test "a player who stays and makes room can then save and leave" {
   var player = kept_game()
   Fs.free_bytes = 0
-  _ = player.press(".qq\x1b")
+  _ = player.press(".qq{esc}")
   Fs.free_bytes = 1_000_000
   _ = player.press("qq")
   expect player.session.has_quit() and saved_moment() == (0, :resting)
@@ -766,7 +728,7 @@ test "Ctrl-Z saves on any page and at any size, without a word" {
   _ = player.press("." + each("", "c", "a", "?", "q"))
   player.session.resize(each((80, 24), (60, 20)))
   screen = player.screen()
-  expect player.press("\x1a") == screen and saved_moment() == (0, :resting)
+  expect player.press(ctrl_z) == screen and saved_moment() == (0, :resting)
 }
 
 const leaky_advice = "Cleo's stall is leaky. Select it, and r repairs it for 1p."
@@ -774,7 +736,7 @@ const leaky_advice = "Cleo's stall is leaky. Select it, and r repairs it for 1p.
 test "a refusal or Saved. that the season's end takes off the screen stays gone" {
   var player = kept_game()
   (key, notice) = each(("x", none_booked), ("s", saved_notice))
-  expect player.press(".".repeat(111) + " {key}").contains(notice)
+  expect player.press(steps(111) + " {key}").contains(notice)
   player.wait(10s)
   expect player.screen().contains("Seasons") and player.press("\r").contains(leaky_advice)
 }
@@ -791,7 +753,7 @@ test "a refusal stays gone after the window has been too small" {
 
 test "a save that fails at a season's end is reported on the almanac, and then on the market" {
   var player = kept_game()
-  _ = player.press(".".repeat(111))
+  _ = player.press(steps(111))
   io.save("v", "something else")
   failure = "Couldn't save: something else has changed its file."
   expect player.press(".").contains(failure)
@@ -826,7 +788,7 @@ test "a notice appears only at an order, or once for a season's failed save" (
       :order(choice) => player.session.send_keys(["x", "r", "s"][choice % 3])
       :browse(choice) => {
         // Enter would pick up a stall on the market page, and a second q would leave.
-        key = ["c", "a", "?", "q", "\x1b", "\x1b"][choice % 6]
+        key = ["c", "a", "?", "q", esc, esc][choice % 6]
         if not (key == "q" and page == :leaving) { player.session.send_keys(key) }
       }
       :resize(shrinks) => player.session.resize(if shrinks { (60, 20) } else { (80, 24) })
