@@ -1,14 +1,11 @@
 import ./almanac { Climate }
 import ./calendar { Weekday }
 import ./folk { Person }
+import ./testing/setup { village_with_markets }
 
 // A village whose toll is spent as it comes in, after this many days with these markets.
 fn tended(seed: Int, markets: [Weekday], days: Size) -> Village {
-  var town = Village.new(seed)
-  for weekday in Weekday.all {
-    if town.is_market_day(weekday) != markets.has(weekday) { town.toggle_market_day(weekday) }
-  }
-
+  var town = village_with_markets(seed, markets)
   while town.day < days {
     for owner in Person.all {
       town.repair(owner) catch _ {}

@@ -3,6 +3,7 @@ import ./almanac { Figures }
 import ./calendar { Weekday }
 import ./folk { Person }
 import ./square { Pitch }
+import ./testing/setup { village_with_markets }
 import ./village { Village }
 
 type Layout = as_found | huddled | sprawling
@@ -22,11 +23,7 @@ table picture(layout: Layout) -> Str {
 }
 
 fn set_up(seed: Int, policy: Policy) -> Village {
-  var town = Village.new(seed)
-  for weekday in Weekday.all {
-    if town.is_market_day(weekday) != policy.days.has(weekday) { town.toggle_market_day(weekday) }
-  }
-
+  var town = village_with_markets(seed, policy.days)
   for row, line in picture(policy.layout).words().list() {
     for column, initial in line.bytes {
       person = Person.all.first_where(person => person.title[0] == initial) else continue

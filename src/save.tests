@@ -2,8 +2,9 @@ import ./almanac { Figures }
 import ./app { App }
 import ./calendar { Weekday }
 import ./folk { Person }
-import ./ledger { Holder, Payment }
 import ./square { Pitch }
+import ./testing/forgery { ForgedLedger }
+import ./testing/setup { select, step_until, take_steps }
 import ./village { Phase }
 
 fn saved(game: App) -> List<u8> { encode(Save { sitting: 7, progress: game.progress() }) }
@@ -24,9 +25,9 @@ type Act =
 
 fn perform(edit game: App, act: Act) {
   match act {
-    :wait(steps) => for _ in 0..steps { game.step() }
+    :wait(steps) => take_steps(edit game, steps)
     :tick => game.tick()
-    :select(to) => game.move_cursor(to.column - game.cursor.column, to.row - game.cursor.row)
+    :select(to) => select(edit game, to)
     :carry => game.pick_up_or_put_down()
     :toggle(weekday) => game.toggle_market_day(weekday)
     :celebrate => game.book_festival()
@@ -101,15 +102,13 @@ data ForgedVillage {
   rest: bytes.Unknown,
 }
 
-data ForgedLedger { coins: List<ForgedCoin>, payment_count: Int }
-data ForgedCoin { first_holder: Holder, holder: Holder, history: List<Payment> }
 data ForgedHousehold { person: Person, rest: bytes.Unknown }
 data ForgedAlmanac { finished_days: List<Figures>, today: Figures }
 
 // A save from the third week, changed like this and given a good checksum.
 fn forged(change: fn(edit ForgedProgress)) -> List<u8> {
   var game = App.new(1)
-  while game.village.day < 16 { game.step() }
+  step_until(edit game, town => town.day == 16)
   genuine = saved(game)
   var forgery = bytes.try_decode<Forgery>(unsealed(genuine)) else panic("the layout has changed")
   change(edit forgery.progress)

@@ -1,15 +1,8 @@
+import ./testing/setup { stall_asking }
+
 // In rows, the egg sellers Cleo and Dov are third and fourth along the top.
 const rows = Square.in_rows()
 const corner = Pitch { column: 0, row: 0 }
-
-fn stall_asking(price: Price) -> Stall {
-  var stall = Stall.new()
-  while stall.stock > 0 { stall.sell_one() }
-  stall.miss_sale(:ada, :sold_out)
-  while stall.price < price { stall.close() }
-  stall.work(false, true)
-  stall
-}
 
 fn egg_stalls(cleo: Stall, dov: Stall) -> [Stall; person_count] {
   var stalls = [Stall.new(); person_count]

@@ -7,8 +7,10 @@ import ./ledger { Holder, Payment }
 import ./save
 import ./square { distance }
 import ./story
+import ./testing/forgery { ForgedLedger }
 import ./testing/keys { ctrl_z, down, end_key, esc, left, right, steps, up }
 import ./testing/players { Player, kept_game }
+import ./testing/setup { select, step_until, take_steps }
 
 with Fs, Disk, FileInfo, FileControl = FakeDisk.new()
 
@@ -57,15 +59,13 @@ test "the sidebar shows only the prices that a villager has seen" {
 // A new game that has been given no orders, at this phase of this date in its first spring.
 fn left_alone(seed: Int, date: Size, phase: village.Phase) -> Player {
   var player = Player.new(seed: seed)
-  edit game = player.game
-  while (game.village.day + 1, game.village.phase) != (date, phase) { game.step() }
+  step_until(edit player.game, town => town.day + 1 == date and town.phase == phase)
   player
 }
 
 // Selects a seller, and returns what the sidebar says of their shelf and tally.
 fn Player.takings(edit self, seller: Person) -> Text {
-  pitch = @game.village.square.pitch_of(seller)
-  @game.move_cursor(pitch.column - @game.cursor.column, pitch.row - @game.cursor.row)
+  select(edit @game, @game.village.square.pitch_of(seller))
   screen = @screen()
   shelf = screen.find_bytes(" to sell at ") else panic("no shelf is described")
   tally = screen.find_bytes("Sold ") else panic("no tally is shown")
@@ -109,7 +109,7 @@ test "Gus passes Edie by, and walks three pitches to save a coin" {
 test "Jo sets off for the baker who was cheaper when last seen" {
   var player = left_alone(1557, 13, :trading(1))
   expect player.deal(:jo, :ada) == "2p, 1 away" and player.deal(:jo, :bram) == "1p, 4 away"
-  player.game.step()
+  take_steps(edit player.game, 1)
   expect player.takings(:ada).ends_with("at 1p. Sold 3, missed 0")
   expect player.deal(:jo, :ada).starts_with("2p") and player.deal(:jo, :bram) == "1p, 3 away"
   expect player.game.village.coins(:jo) == 2
@@ -130,7 +130,7 @@ fn Player.has_paid(self, buyer: Person, seller: Person) -> Bool {
 test "at the same price and distance, Hal buys from his usual baker" {
   var player = left_alone(244, 6, :trading(4))
   expect player.deal(:hal, :ada) == "1p, 1 away" and player.deal(:hal, :bram) == "1p, 1 away"
-  player.game.step()
+  take_steps(edit player.game, 1)
   expect player.takings(:bram).ends_with("Sold 2, missed 0") and player.has_paid(:hal, :bram)
   expect player.takings(:ada).ends_with("Sold 4, missed 0")
 }
@@ -138,7 +138,7 @@ test "at the same price and distance, Hal buys from his usual baker" {
 test "Dov tries his usual brewer, who is second by name" {
   var player = left_alone(2, 2, :trading(0))
   expect player.deal(:dov, :ivy) == "unseen, 1 away" and player.deal(:dov, :jo) == "unseen, 1 away"
-  player.game.step()
+  take_steps(edit player.game, 1)
   expect player.takings(:jo).ends_with("Sold 2, missed 0") and player.has_paid(:dov, :jo)
   expect player.takings(:ivy).ends_with("Sold 0, missed 0")
 }
@@ -146,21 +146,21 @@ test "Dov tries his usual brewer, who is second by name" {
 test "Ivy tries her usual woodcutter, who is first by name" {
   var player = left_alone(1, 2, :trading(0))
   expect player.deal(:ivy, :gus) == "unseen, 1 away" and player.deal(:ivy, :hal) == "unseen, 1 away"
-  player.game.step()
+  take_steps(edit player.game, 1)
   expect player.takings(:gus).ends_with("Sold 1, missed 0") and player.has_paid(:ivy, :gus)
 }
 
 test "each sign has its own price today, and the sidebar has the prices as they were seen" {
   var player = Player.new(seed: 4)
   edit game = player.game
-  while game.village.day < 2 { game.step() }
+  step_until(edit game, town => town.day == 2)
 
   var outdated = 0
   for person in Person.all {
     pitch = game.village.square.pitch_of(person)
     expect words(scene.picture(game, pitch)).contains("{game.village.stall(person).price}p")
 
-    game.move_cursor(pitch.column - game.cursor.column, pitch.row - game.cursor.row)
+    select(edit game, pitch)
     for seller in Person.all.filter(other => other.good != person.good) {
       seen = game.village.shopper(person).note(seller)
       caption = seen.map(note => "{note.price}p") else "?"
@@ -360,7 +360,7 @@ test "what a key shows doesn't depend on how recently an order was refused" (cho
 
 test "r repairs the selected stall" {
   var player = Player.new()
-  while player.game.village.stall(:ada).condition() == :sound { player.game.step() }
+  step_until(edit player.game, town => town.stall(:ada).condition() != :sound)
   player.game.turn_to(:market)
   player.game.mark(player.game.village.ledger.purse(:toll_box)[0])
   expect player.press("r").contains("is paid to repair Ada's stall.")
@@ -381,7 +381,7 @@ test "m goes through the coins in the selected purse" {
 test "the marked coin leaves a trail, and the sidebar lists its payments" {
   var player = Player.new()
   expect not player.screen().contains("•")
-  while player.game.village.ledger.coins[0].history.is_empty() { player.game.step() }
+  step_until(edit player.game, town => not town.ledger.coins[0].history.is_empty())
   screen = player.screen()
   expect screen.contains("•••") and screen.contains("Has paid in 1 sale")
   expect screen.contains("Spr 2  Ada  → Dov  eggs")
@@ -397,7 +397,7 @@ test "any coin can be marked from the list, and time waits meanwhile" {
 
 test "a long history scrolls back to the coin's first holder" {
   var player = Player.new()
-  while player.game.village.ledger.coins[1].history.size < 20 { player.game.step() }
+  step_until(edit player.game, town => town.ledger.coins[1].history.size >= 20)
   player.game.turn_to(:market)
   expect not player.press("c" + down).contains("First held")
   expect player.press("\t{end_key}").contains("First held by Ada")
@@ -405,7 +405,7 @@ test "a long history scrolls back to the coin's first holder" {
 
 test "the market page says how trade stands, and what might help" {
   var player = Player.new()
-  while player.game.village.day < 7 { player.game.step() }
+  step_until(edit player.game, town => town.day == 7)
   screen = player.screen()
   expect screen.contains("sluggish 62%  coins ×2.8")
   expect screen.contains("6 coins lie idle in the toll box.")
@@ -537,7 +537,7 @@ test "any keys, in a window of any size, leave a screen that can be drawn" (
   for choice in choices.first_items(40) {
     events = player.session.active_events()
     player.session.send_event(events[choice % events.size])
-    for _ in 0..choice / 32 { player.game.step() }
+    take_steps(edit player.game, choice / 32)
     expect player.screen().starts_with("Follow One Coin") or player.session.has_quit()
   }
 
@@ -605,8 +605,6 @@ test "both of an old coin's counts show in full" {
 
 // A Village has to be forged through its bytes, since nothing else can make up a history.
 data ForgedVillage { ledger: ForgedLedger, rest: bytes.Unknown }
-data ForgedLedger { coins: List<ForgedCoin>, payment_count: Int }
-data ForgedCoin { first_holder: Holder, holder: Holder, history: List<Payment> }
 
 ForgedVillage is bytes.Bytes
 
@@ -780,7 +778,7 @@ test "a notice appears only at an order, or once for a season's failed save" (
   if is_full { Fs.free_bytes = 0 }
 
   // The game is running, and its season ends at the first wait on the market page.
-  for _ in 0..111 { player.game.step() }
+  take_steps(edit player.game, 111)
   var before: Text? = none
   for happening in happenings.first_items(20) {
     (page, day) = (player.game.page, player.game.village.day)

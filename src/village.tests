@@ -1,4 +1,5 @@
 import ./stall { Miss }
+import ./testing/setup { stall_asking }
 
 fn Village.run_days(edit self, days: Size) {
   end = @day + days
@@ -144,7 +145,7 @@ test "a sale is clinched if the buyer has nothing left outside their hoard" {
 
 test "a seller counts a shopper who won't pay the price" {
   var village = Village.new(1)
-  village.stalls[Int(Person.cleo)] = stall_at_two_pennies()
+  village.stalls[Int(Person.cleo)] = stall_asking(2)
   village.shoppers[Int(Person.ada)].go_home(village.square.pitch_of(:cleo))
   village.visit(:ada, :cleo)
   expect village.stall(:cleo).tally == stall.Tally { too_dear: just(:ada) }
@@ -153,7 +154,7 @@ test "a seller counts a shopper who won't pay the price" {
 
 test "buying later doesn't undo a missed sale" {
   var village = Village.new(1)
-  village.stalls[Int(Person.cleo)] = stall_at_two_pennies()
+  village.stalls[Int(Person.cleo)] = stall_asking(2)
   village.shoppers[Int(Person.ada)].go_home(village.square.pitch_of(:cleo))
   village.visit(:ada, :cleo)
   village.ledger.pay(0, :villager(:jo), :villager(:ada), 1, :sale(:bread, false))
@@ -161,19 +162,9 @@ test "buying later doesn't undo a missed sale" {
   expect village.stall(:cleo).tally == stall.Tally { sold: 1, too_dear: just(:ada) }
 }
 
-fn stall_at_two_pennies() -> Stall {
-  var dear = Stall.new()
-  while dear.stock > 0 { dear.sell_one() }
-  dear.miss_sale(:ada, :sold_out)
-  dear.close()
-  dear.work(false, true)
-  dear.open()
-  dear
-}
-
 test "a shopper goes for eggs before baskets that are as near, even cheaper ones from a usual seller" {
   var village = village_in_rows()
-  village.stalls[Int(Person.dov)] = stall_at_two_pennies()
+  village.stalls[Int(Person.dov)] = stall_asking(2)
   village.ledger.pay(0, :villager(:jo), :villager(:ada), 2, :sale(:bread, true))
   village.move_stall(:ada, Pitch { column: 4, row: 1 })
   village.move_stall(:dov, Pitch { column: 3, row: 1 })

@@ -1,11 +1,12 @@
 import system { FakeDisk }
 import ./app { App }
+import ./testing/setup { step_until }
 
 with Fs, Disk, FileInfo, FileControl = FakeDisk.new()
 
 fn on_day(day: Size, seed: Int = 1) -> Progress {
   var game = App.new(seed)
-  while game.village.day < day { game.step() }
+  step_until(edit game, town => town.day == day)
   game.progress()
 }
 
