@@ -5,8 +5,6 @@ import system { FakeDisk }
 import ./folk { Person }
 import ./ledger { Holder, Payment }
 import ./save
-import ./square { distance }
-import ./story
 import ./testing/forgery { ForgedLedger }
 import ./testing/keys { ctrl_z, down, end_key, esc, left, right, steps, up }
 import ./testing/players { Player, kept_game }
@@ -54,100 +52,6 @@ test "the sidebar shows only the prices that a villager has seen" {
   var player = Player.new()
   expect player.screen().contains("eggs    1  Cleo ?   Dov ?")
   expect player.press(" .....").contains("Cleo ?   Dov 1p")
-}
-
-// A new game that has been given no orders, at this phase of this date in its first spring.
-fn left_alone(seed: Int, date: Size, phase: village.Phase) -> Player {
-  var player = Player.new(seed: seed)
-  step_until(edit player.game, town => town.day + 1 == date and town.phase == phase)
-  player
-}
-
-// Selects a seller, and returns what the sidebar says of their shelf and tally.
-fn Player.takings(edit self, seller: Person) -> Text {
-  select(edit @game, @game.village.square.pitch_of(seller))
-  screen = @screen()
-  shelf = screen.find_bytes(" to sell at ") else panic("no shelf is described")
-  tally = screen.find_bytes("Sold ") else panic("no tally is shown")
-  [shelf - 1, tally].map(at => screen[at..].cut('\n').0.trim()).join(". ")
-}
-
-fn takings(seed: Int, weekday: calendar.Weekday, phase: village.Phase, seller: Person) -> Text {
-  var player = left_alone(seed, Int(weekday) + 1, phase)
-  player.takings(seller)
-}
-
-test takings {
-  2736, :tuesday, :trading(6), :edie => "0 to sell at 1p. Sold 5, missed 4"
-  2736, :tuesday, :resting, :edie    => "0 to sell at 2p. Sold 5, missed 4"
-  // Bram came with no coins, was paid, and then found her sold out.
-  2148, :tuesday, :resting, :cleo    => "0 to sell at 2p. Sold 5, missed 1"
-  // Ivy bought a loaf, and later found another too dear.
-  111, :saturday, :resting, :bram    => "1 to sell at 1p. Sold 3, missed 1"
-  // Hal found her too dear, and later sold out. Jo bought one, and was turned away for a second.
-  167, :saturday, :resting, :edie    => "0 to sell at 3p. Sold 4, missed 2"
-  // Cleo was turned away twice.
-  434, :saturday, :resting, :finn    => "0 to sell at 3p. Sold 3, missed 1"
-  // Ivy reached the bare shelf with less than the price on the sign.
-  164, :saturday, :resting, :finn    => "0 to sell at 2p. Sold 3, missed 0"
-}
-
-// The price that the buyer remembers there, and how many pitches away it is.
-fn Player.deal(self, buyer: Person, seller: Person) -> Text {
-  walker = @game.village.shopper(buyer)
-  price = walker.note(seller).map(note => "{note.price}p") else "unseen"
-  "{price}, {distance(walker.at, @game.village.square.pitch_of(seller))} away"
-}
-
-test "Gus passes Edie by, and walks three pitches to save a coin" {
-  var player = left_alone(109, 6, :trading(5))
-  expect player.deal(:gus, :edie) == "2p, 0 away" and player.deal(:gus, :finn) == "1p, 3 away"
-  expect player.takings(:edie) == "2 to sell at 2p. Sold 2, missed 2"
-  expect player.game.village.coins(:gus) == 4
-}
-
-test "Jo sets off for the baker who was cheaper when last seen" {
-  var player = left_alone(1557, 13, :trading(1))
-  expect player.deal(:jo, :ada) == "2p, 1 away" and player.deal(:jo, :bram) == "1p, 4 away"
-  take_steps(edit player.game, 1)
-  expect player.takings(:ada).ends_with("at 1p. Sold 3, missed 0")
-  expect player.deal(:jo, :ada).starts_with("2p") and player.deal(:jo, :bram) == "1p, 3 away"
-  expect player.game.village.coins(:jo) == 2
-    and player.game.village.household(:jo).kept(:bread) == 0
-}
-
-fn Player.has_paid(self, buyer: Person, seller: Person) -> Bool {
-  town = @game.village
-  town.ledger.coins
-    .flat_map(coin => coin.history.value)
-    .any(
-      payment => payment.day == town.day
-        and payment.from == :villager(buyer)
-        and payment.to == :villager(seller)
-    )
-}
-
-test "at the same price and distance, Hal buys from his usual baker" {
-  var player = left_alone(244, 6, :trading(4))
-  expect player.deal(:hal, :ada) == "1p, 1 away" and player.deal(:hal, :bram) == "1p, 1 away"
-  take_steps(edit player.game, 1)
-  expect player.takings(:bram).ends_with("Sold 2, missed 0") and player.has_paid(:hal, :bram)
-  expect player.takings(:ada).ends_with("Sold 4, missed 0")
-}
-
-test "Dov tries his usual brewer, who is second by name" {
-  var player = left_alone(2, 2, :trading(0))
-  expect player.deal(:dov, :ivy) == "unseen, 1 away" and player.deal(:dov, :jo) == "unseen, 1 away"
-  take_steps(edit player.game, 1)
-  expect player.takings(:jo).ends_with("Sold 2, missed 0") and player.has_paid(:dov, :jo)
-  expect player.takings(:ivy).ends_with("Sold 0, missed 0")
-}
-
-test "Ivy tries her usual woodcutter, who is first by name" {
-  var player = left_alone(1, 2, :trading(0))
-  expect player.deal(:ivy, :gus) == "unseen, 1 away" and player.deal(:ivy, :hal) == "unseen, 1 away"
-  take_steps(edit player.game, 1)
-  expect player.takings(:gus).ends_with("Sold 1, missed 0") and player.has_paid(:ivy, :gus)
 }
 
 test "each sign has its own price today, and the sidebar has the prices as they were seen" {
@@ -230,94 +134,6 @@ test "a festival is announced, and an order that's refused says why for a while"
   expect player.press("r").contains("That stall is sound.")
   player.wait(notice_time)
   expect not player.screen().contains("That stall is sound.")
-  expect player.press("...").contains("festival ··········")
-}
-
-fn Player.box(self) -> List<Text> {
-  @game.village.ledger.purse(:toll_box).map(id => story.name(id))
-}
-
-// Returns the page of coins, with this one selected, and goes back to the market.
-fn Player.look_up(edit self, name: Str) -> Text {
-  _ = @press("c")
-  while story.name(@game.browsed) != name { _ = @press(down) }
-  page = @screen()
-  _ = @press("c")
-  page
-}
-
-const none_booked = "No festival is booked."
-const too_late = "Too late to call it off."
-
-test "x calls off a festival, and each musician pays back the coin that they'd spend next" {
-  var player = Player.new()
-  expect player.press(" f").contains("Ivy, Dov, Bram, Edie.")
-  expect player.press("x").contains("The festival is called off. The toll box gets 4p back.")
-  expect player.box() == ["Crooked Penny", "Bitten Penny", "Clipped Penny", "Old King Penny"]
-  expect Person.all.all(person => player.game.village.coins(person) == 2)
-
-  crooked = player.look_up("Crooked Penny")
-  expect crooked.count("→") == 1 and crooked.contains("Ivy  → Box  refund")
-  expect crooked.contains("Has paid in 0 sales")
-  red = player.look_up("Red Penny")
-  expect red.count("→") == 1 and red.contains("Box  → Ivy  music") and red.contains("With Ivy")
-  expect player.press("...").contains("Tue 2 Spring, year 1  market ······ ")
-}
-
-test "another festival hires afresh, and only its own musicians pay back, once" {
-  var player = Player.new()
-  expect player.press(" fxf").contains("Jo, Ada, Finn, Hal.")
-  expect player.look_up("Crooked Penny").contains("With Jo")
-  _ = player.press("x")
-  expect player.box() == ["Scratched Penny", "Bent Penny", "Sooty Penny", "Wedding Penny"]
-  expect player.press("x").contains(none_booked) and player.box().size == 4
-}
-
-test "a festival that's called off on its own morning leaves an ordinary day" {
-  var player = Player.new()
-  expect player.press(" 2f..").contains("Tue 2 Spring, year 1  at work")
-  _ = player.press("x")
-  expect player.box().size == 4
-  expect player.press(".").contains("Tue 2 Spring, year 1  nightfall")
-}
-
-test "it's too late for x from a festival's opening through its nightfall" {
-  var player = Player.new()
-  expect player.press(" f...x").contains(too_late) and player.box().is_empty()
-  expect player.press(steps(11)).contains("nightfall") and player.press("x").contains(too_late)
-  expect player.press(".").contains("Wed 3 Spring") and player.press("x").contains(none_booked)
-}
-
-test "refunds may take the box past eight coins, and then no toll is taken" {
-  var player = Player.new()
-  expect player.press(" " + steps(93)).contains("Tue 23 Spring, year 1  market ▪▪▪▪▪▪")
-  expect player.box().size == 8 and player.press("f").contains("Ada, Cleo, Hal, Edie.")
-  expect player.press(".").contains("nightfall") and player.box().size == 5
-  expect player.press("x{left}").contains("The toll box  9p")
-  expect player.press(steps(15)).contains("Sat 27 Spring, year 1  nightfall")
-  expect player.box().size == 9
-}
-
-test "the news says what the box really got, when Hal has spent his fee or is hoarding it" {
-  (before, after, kept) = each((4, 7, 0), (25, 0, 1))
-  var player = Player.new()
-  screen = player.press(" {steps(before)}f{steps(after)}x")
-  expect screen.contains("The festival is called off. The toll box gets 3p back.")
-  expect player.game.village.coins(:hal) == kept
-}
-
-test "x does nothing on other pages, or in a small window" {
-  var player = Player.new()
-  market = player.press(" f")
-  for key in ["c", "a", "?", "q"] {
-    page = player.press(key)
-    expect player.press("x") == page and player.press(esc) == market
-  }
-
-  player.session.resize((60, 20))
-  _ = player.press("x")
-  player.session.resize((80, 24))
-  expect player.screen() == market and player.box().is_empty()
   expect player.press("...").contains("festival ··········")
 }
 
@@ -733,7 +549,7 @@ const leaky_advice = "Cleo's stall is leaky. Select it, and r repairs it for 1p.
 
 test "a refusal or Saved. that the season's end takes off the screen stays gone" {
   var player = kept_game()
-  (key, notice) = each(("x", none_booked), ("s", saved_notice))
+  (key, notice) = each(("x", "No festival is booked."), ("s", saved_notice))
   expect player.press(steps(111) + " {key}").contains(notice)
   player.wait(10s)
   expect player.screen().contains("Seasons") and player.press("\r").contains(leaky_advice)
@@ -742,7 +558,7 @@ test "a refusal or Saved. that the season's end takes off the screen stays gone"
 test "a refusal stays gone after the window has been too small" {
   var player = Player.new()
   market = player.press(" ")
-  expect player.press("x").contains(none_booked)
+  expect player.press("x").contains("No festival is booked.")
   player.session.resize((60, 20))
   player.wait(10s)
   player.session.resize((80, 24))

@@ -528,8 +528,8 @@ fn visit_between(before: Village, after: Village, seller: Person, buyer: Person)
   if shown.stock > 0 { :too_dear } else if offer >= shown.price { :turned_away } else { :short }
 }
 
-// `test takings` in view.tests reads these markets for the sake of these shoppers. If a seed comes
-// to play out differently, find another that shows the same thing, and use it in both.
+// `test takings` in shopping.tests reads these markets for the sake of these shoppers. If a seed
+// comes to play out differently, find another that shows the same thing, and use it in both.
 test visits {
   2736, :tuesday, :edie, :ada  => [:bought, :turned_away]
   2148, :tuesday, :cleo, :bram => [:penniless, :turned_away]
