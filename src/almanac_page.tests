@@ -1,6 +1,8 @@
 import ./almanac { Climate }
 import ./calendar { Weekday }
 import ./folk { Person }
+import ./testing/keys { esc }
+import ./testing/players { Player }
 import ./testing/setup { village_with_markets }
 
 // A village whose toll is spent as it comes in, after this many days with these markets.
@@ -88,4 +90,17 @@ test "the charts show the last nine whole weeks, and five spendings a coin fill 
     expect speeds[i].figure.to_fixed(1) == speed.to_fixed(1)
     expect F64(speeds[i].eighths) == (64.0 * min(speed, 5.0) / 5.0).round()
   }
+}
+
+test "the almanac opens at the end of a season, and waits to be read" {
+  (seed, rating) = each((1, "☆☆☆    frozen"), (2, "★☆☆    sluggish"))
+  var player = Player.new(seed: seed)
+  expect player.press("a").contains("Nothing has been sold yet.")
+  _ = player.press("a++")
+  player.wait(30s)
+  expect player.game.village.day == calendar.season_days
+  expect player.screen().contains("Spring, year 1   {rating}")
+  _ = player.press(esc)
+  player.wait(1s)
+  expect player.press("a").contains("Summer, year 1   so far")
 }

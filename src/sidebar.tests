@@ -1,4 +1,47 @@
-import ./testing/setup { village_with_markets }
+import ./scene
+import ./testing/keys { down, left, right, up }
+import ./testing/players { Player }
+import ./testing/setup { select, step_until, village_with_markets }
+
+test "the arrows choose what the sidebar describes" {
+  var player = Player.new()
+  expect player.screen().contains("Ada, baker  calm")
+  expect player.press(up + up).contains("Dov, egg seller")
+  expect player.press(right).contains("An empty pitch")
+  expect player.press(left + left + down).contains("The toll box  4p")
+}
+
+test "the sidebar shows only the prices that a villager has seen" {
+  var player = Player.new()
+  expect player.screen().contains("eggs    1  Cleo ?   Dov ?")
+  expect player.press(" .....").contains("Cleo ?   Dov 1p")
+}
+
+test "each sign has its own price today, and the sidebar has the prices as they were seen" {
+  var player = Player.new(seed: 4)
+  edit game = player.game
+  step_until(edit game, town => town.day == 2)
+
+  var outdated = 0
+  for person in Person.all {
+    pitch = game.village.square.pitch_of(person)
+    expect words(scene.picture(game, pitch)).contains("{game.village.stall(person).price}p")
+
+    select(edit game, pitch)
+    for seller in Person.all.filter(other => other.good != person.good) {
+      seen = game.village.shopper(person).note(seller)
+      caption = seen.map(note => "{note.price}p") else "?"
+      expect words(lines(game)).contains("{seller.title} {caption}")
+      if seen is some(note) and note.price != game.village.stall(seller).price { outdated += 1 }
+    }
+  }
+
+  expect outdated > 0
+}
+
+fn words(rows: [List<Run>]) -> Text {
+  rows.map(runs => runs.map(part => "{part.text}").join("")).join("\n")
+}
 
 test "what a shopper says is true of their purse, their cupboard and their errand" {
   // With a market every day, goods run short as well as coins, so every saying is heard.

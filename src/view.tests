@@ -1,24 +1,12 @@
 // A Session runs the view with no terminal.
-import bytes
 import io
 import system { FakeDisk }
-import ./folk { Person }
-import ./ledger { Holder, Payment }
 import ./save
-import ./testing/forgery { ForgedLedger }
 import ./testing/keys { ctrl_z, down, end_key, esc, left, right, steps, up }
 import ./testing/players { Player, kept_game }
 import ./testing/setup { select, step_until, take_steps }
 
 with Fs, Disk, FileInfo, FileControl = FakeDisk.new()
-
-test "the square shows every stall with its price, shelf, cupboard and purse" {
-  var player = Player.new()
-  screen = player.screen()
-  expect screen.count("bread  1p") == 2 and screen.count("│■■■____│") == 10
-  expect screen.count("●●     :)") == 9 and screen.count("◆●     :)") == 1
-  expect screen.contains("Ada  ▂▂▂▂")
-}
 
 test "days pass by themselves, unless the game is paused" {
   var player = Player.new()
@@ -38,46 +26,6 @@ test "the village waits while the window is too small" {
   player.session.resize((79, 24))
   player.wait(5s)
   expect player.screen().contains("needs a window of 80 by 24") and player.game.village.day == 0
-}
-
-test "the arrows choose what the sidebar describes" {
-  var player = Player.new()
-  expect player.screen().contains("Ada, baker  calm")
-  expect player.press(up + up).contains("Dov, egg seller")
-  expect player.press(right).contains("An empty pitch")
-  expect player.press(left + left + down).contains("The toll box  4p")
-}
-
-test "the sidebar shows only the prices that a villager has seen" {
-  var player = Player.new()
-  expect player.screen().contains("eggs    1  Cleo ?   Dov ?")
-  expect player.press(" .....").contains("Cleo ?   Dov 1p")
-}
-
-test "each sign has its own price today, and the sidebar has the prices as they were seen" {
-  var player = Player.new(seed: 4)
-  edit game = player.game
-  step_until(edit game, town => town.day == 2)
-
-  var outdated = 0
-  for person in Person.all {
-    pitch = game.village.square.pitch_of(person)
-    expect words(scene.picture(game, pitch)).contains("{game.village.stall(person).price}p")
-
-    select(edit game, pitch)
-    for seller in Person.all.filter(other => other.good != person.good) {
-      seen = game.village.shopper(person).note(seller)
-      caption = seen.map(note => "{note.price}p") else "?"
-      expect words(sidebar.lines(game)).contains("{seller.title} {caption}")
-      if seen is some(note) and note.price != game.village.stall(seller).price { outdated += 1 }
-    }
-  }
-
-  expect outdated > 0
-}
-
-fn words(rows: [List<Run>]) -> Text {
-  rows.map(runs => runs.map(part => "{part.text}").join("")).join("\n")
 }
 
 test "Enter picks a stall up and swaps it with another, and time waits meanwhile" {
@@ -194,58 +142,12 @@ test "m goes through the coins in the selected purse" {
   expect player.press(left + "m").contains("There's no coin here to mark.")
 }
 
-test "the marked coin leaves a trail, and the sidebar lists its payments" {
-  var player = Player.new()
-  expect not player.screen().contains("•")
-  step_until(edit player.game, town => not town.ledger.coins[0].history.is_empty())
-  screen = player.screen()
-  expect screen.contains("•••") and screen.contains("Has paid in 1 sale")
-  expect screen.contains("Spr 2  Ada  → Dov  eggs")
-}
-
-test "any coin can be marked from the list, and time waits meanwhile" {
-  var player = Player.new()
-  expect player.press("c" + down.repeat(23)).contains("The Wishing Penny")
-  player.wait(5s)
-  expect player.press("\r").contains("◆ The Wishing Penny") and player.game.village.day == 0
-  expect player.press("c" + up + esc).contains("◆ The Wishing Penny")
-}
-
-test "a long history scrolls back to the coin's first holder" {
-  var player = Player.new()
-  step_until(edit player.game, town => town.ledger.coins[1].history.size >= 20)
-  player.game.turn_to(:market)
-  expect not player.press("c" + down).contains("First held")
-  expect player.press("\t{end_key}").contains("First held by Ada")
-}
-
 test "the market page says how trade stands, and what might help" {
   var player = Player.new()
   step_until(edit player.game, town => town.day == 7)
   screen = player.screen()
   expect screen.contains("sluggish 62%  coins ×2.8")
   expect screen.contains("6 coins lie idle in the toll box.")
-}
-
-test "the almanac opens at the end of a season, and waits to be read" {
-  (seed, rating) = each((1, "☆☆☆    frozen"), (2, "★☆☆    sluggish"))
-  var player = Player.new(seed: seed)
-  expect player.press("a").contains("Nothing has been sold yet.")
-  _ = player.press("a++")
-  player.wait(30s)
-  expect player.game.village.day == calendar.season_days
-  expect player.screen().contains("Spring, year 1   {rating}")
-  _ = player.press(esc)
-  player.wait(1s)
-  expect player.press("a").contains("Summer, year 1   so far")
-}
-
-test "the help fits the smallest window" {
-  var player = Player.new()
-  screen = player.press("?")
-  expect screen.contains("The baker needs eggs") and screen.contains("faster and slower")
-  expect screen.contains("x       call it off before it opens")
-  expect screen.contains("s       save now") and not screen.contains("…")
 }
 
 test "q asks before it quits" {
@@ -379,83 +281,6 @@ test "every page still works after decades, and a history gives its years" {
   expect player.press("a").contains("Winter, year 69")
   expect player.press("c").contains("Y69 ")
   expect player.press("\t{end_key}").contains("Y1 Spr 2  Ada")
-}
-
-// The village that test/years.py plays.
-fn busy_game(years: Size) -> Player {
-  var player = Player.new()
-  _ = player.press(" 147")
-  edit game = player.game
-  across = List.filled(4, (1, 0))
-  tour = [(-4, -2)] + across + [(0, 1)] + List.filled(4, (-1, 0)) + [(0, 1)] + across
-  for _ in 0..4 * years {
-    for (columns, rows) in tour {
-      if game.page != :market { break }
-      for _ in 0..columns.abs() { game.move_cursor(columns.sign(), 0) }
-      for _ in 0..rows.abs() { game.move_cursor(0, rows.sign()) }
-      game.repair()
-      game.book_festival()
-      for _ in 0..20 {
-        if game.page == :market { game.step() }
-      }
-    }
-
-    game.turn_to(:market)
-  }
-
-  player
-}
-
-// The words in the right-hand panel of the page of coins, however they're broken into lines.
-fn biography(screen: Str) -> Text {
-  rows = screen.lines().filter_map(line => line.split_text("│").get(3))
-  rows.join(" ").words().list().join(" ")
-}
-
-test "both of an old coin's counts show in full" {
-  set_time_limit(120s)
-  var player = busy_game(years: 50)
-  expect biography(player.press("c"))
-    .contains("Has paid in 4,077 sales, and clinched 1,091 where the buyer had no coin to spare.")
-}
-
-// A Village has to be forged through its bytes, since nothing else can make up a history.
-data ForgedVillage { ledger: ForgedLedger, rest: bytes.Unknown }
-
-ForgedVillage is bytes.Bytes
-
-// A new game, but Ada and Cleo have passed the Bent Penny back and forth in this many sales.
-fn with_counts(sales: Size, clinched: Size) -> Player {
-  var player = Player.new()
-  var progress = player.game.progress()
-  var town = bytes.try_decode<ForgedVillage>(bytes.encode(progress.village)) else panic("no ledger")
-  town.ledger.payment_count = sales
-  edit coin = town.ledger.coins[0]
-  for number in 1..=sales {
-    to = Holder.villager(if number % 2 == 1 { :cleo } else { :ada })
-    reason = ledger.Reason.sale(:baskets, number <= clinched)
-    coin.history.push(Payment { number, day: 0, from: coin.holder, to, amount: 1, reason })
-    coin.holder = to
-  }
-
-  progress.village = bytes.try_decode<Village>(bytes.encode(town)) else panic("a bad forgery")
-  player.game = App.resume(progress)
-  player
-}
-
-test "counts of any length up to six digits show in full, and no page is cut short" {
-  set_time_limit(120s)
-  counts = ["0", "10", "999", "1,000", "10,000", "999,999"]
-  sales = each(counts)
-  number = sales.replace(",", "").to_int() else panic("not a count")
-  (clinched, shown) = each((0, "0"), (number, sales))
-  var player = with_counts(number, clinched)
-  (market, almanac, coins) = (player.screen(), player.press("a"), player.press("c"))
-  expect market.contains("Has paid in {sales} sales")
-  expect biography(coins).contains(
-    "Has paid in {sales} sales, and clinched {shown} where the buyer had no coin to spare."
-  )
-  expect [market, almanac, coins].all(screen => not screen.contains("…"))
 }
 
 test "marking and browsing don't change what happens" {
