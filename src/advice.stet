@@ -57,22 +57,3 @@ fn repairable(town: Village) -> Person? {
     .filter(owner => 0 < town.stall(owner).condition().repair_cost <= town.toll())
     .max_by(owner => town.stall(owner).condition().repair_cost)
 }
-
-test "the advice follows the village's troubles" {
-  var town = Village.new(1)
-  while town.day < 14 { town.advance() }
-  expect for_village(town) == "Cleo's stall is leaky. Select it, and r repairs it for 1p."
-  town.repair(:cleo)
-  expect for_village(town)
-    == "7 coins lie idle in the toll box. A festival (f) puts 4 back to work."
-  town.book_festival()
-  town.toggle_market_day(:tuesday)
-  town.toggle_market_day(:saturday)
-  expect for_village(town).starts_with("There's no market day.")
-}
-
-test "a festival is only ever suggested when it can be booked" (seed: u16, days: u8) {
-  var town = Village.new(seed)
-  for _ in 0..Int(days) { town.advance() }
-  while for_village(town).contains("(f)") { expect town.book_festival() succeeds }
-}

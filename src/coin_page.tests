@@ -1,7 +1,7 @@
 import bytes
 import ./ledger { Holder, Payment }
 import ./testing/forgery { ForgedLedger }
-import ./testing/keys { down, end_key, esc, up }
+import ./testing/keys { down, end_key, esc, steps, up }
 import ./testing/players { Player }
 import ./testing/setup { step_until }
 
@@ -11,6 +11,13 @@ test "any coin can be marked from the list, and time waits meanwhile" {
   player.wait(5s)
   expect player.press("\r").contains("◆ The Wishing Penny") and player.game.village.day == 0
   expect player.press("c" + up + esc).contains("◆ The Wishing Penny")
+}
+
+test "a history gives a coin's share of a payment, and m marks the selected coin" {
+  var player = Player.new()
+  coins = player.press(" " + steps(22) + "c")
+  expect coins.contains("The Bent Penny") and coins.contains("Y1 Spr 6  Edie → Gus  wood, 1 of 2p")
+  expect player.press(down + "m").contains("◆ The Lucky Penny") and player.game.page == :market
 }
 
 test "a long history scrolls back to the coin's first holder" {

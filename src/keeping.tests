@@ -196,6 +196,23 @@ test "a village opens once at a time, and after a crash at its season's start, u
   })
 }
 
+test "once a file that something else has changed is moved away, s saves the game" with scenarios {
+  at_home(() => {
+    first = begin(1)
+    _ = press(first, steps(56))
+    write_file("v", "hello")
+    expect press(first, "s").contains("Couldn't save: something else has changed its file.")
+    main_host().edit_disk(disk => {
+      disk.files["other"] = disk.files.swap_remove("v") else panic("v is gone")
+    })
+
+    expect press(first, "s").contains("Saved.")
+    first.signal(:kill)
+    expect screen(launch("--village v")).contains("Mon 15 Spring")
+    expect scenarios.read_file("other") == "hello"
+  })
+}
+
 type Exit = leave_anyway | ctrl_c | sigterm
 
 test "however a game ends on a full disk, it says so, and the earlier save is kept" with scenarios {

@@ -16,6 +16,12 @@ test "days pass by themselves, unless the game is paused" {
   expect player.press("..").contains("market ▪▪····")
 }
 
+test "= quickens the pace as + does, even while the game is paused" {
+  var player = Player.new()
+  _ = player.press(" .4")
+  expect player.press("= ").lines()[0].trim().ends_with(" ▸▸▸ fast")
+}
+
 test "the pace stops at either end" {
   var player = Player.new()
   expect player.press("+++++").contains("fastest") and player.press("-----").contains("slow")
@@ -130,6 +136,13 @@ test "r repairs the selected stall" {
   expect player.press("r").contains("is paid to repair Ada's stall.")
   expect player.game.village.stall(:ada).condition() == :sound
   expect player.screen().lines().any(line => line.contains("Box  → ") and line.contains("repairs"))
+}
+
+test "f says what it costs if the box is short, and r that the well is no stall" {
+  var player = Player.new()
+  expect player.press(" f" + steps(15)).contains("Wed 3 Spring")
+  expect player.press("f").contains("That costs 4p, and the toll box holds 1p.")
+  expect player.press(left + "r").contains("There's no stall here to repair.")
 }
 
 test "m goes through the coins in the selected purse" {
