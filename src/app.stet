@@ -2,6 +2,7 @@
 import ./calendar { Weekday }
 import ./folk { Person }
 import ./ledger { CoinId }
+import ./notice { NoticeBoard }
 import ./square { Pitch }
 import ./village { Refusal, Village }
 
@@ -36,14 +37,7 @@ pub type App {
   pub readonly marked: CoinId = 0,
   // The coin that's selected on the page of coins.
   pub browsed: CoinId = 0,
-  // Why the last order couldn't be carried out, or how a save went.
-  pub readonly notice: Text = "",
-  // This tells a notice from an earlier one with the same words.
-  pub readonly notices_dismissed: Size = 0,
-  // A notice that's raised away from the market page waits for its turn on the screen.
-  was_notice_shown: Bool = false,
-  // What went wrong, if the latest save failed.
-  pub readonly save_failure: Text? = none,
+  pub notices: NoticeBoard = NoticeBoard.new(),
 }
   // Only time and the player's orders change the village. Marking and looking don't.
   claim every method except [
@@ -127,7 +121,7 @@ fn App.selected_purse(self) -> List<CoinId> {
 pub fn App.mark_here(edit self) {
   purse = @selected_purse()
   if purse.is_empty() {
-    @notice = "There's no coin here to mark."
+    @refuse("There's no coin here to mark.")
     return
   }
 
@@ -144,12 +138,12 @@ pub fn App.pick_up_or_put_down(edit self) {
 
   owner = @carried else {
     @carried = @selected()
-    if @carried is none { @notice = "There's no stall here to move." }
+    if @carried is none { @refuse("There's no stall here to move.") }
     return
   }
 
   if @cursor == square.well {
-    @notice = "No stall can stand on the well."
+    @refuse("No stall can stand on the well.")
     return
   }
 
@@ -165,7 +159,7 @@ pub fn App.book_festival(edit self) {
   // An order that spends nothing changes nothing.
   claim @village.toll() < (old @village).toll() or identical(@village, old @village)
 
-  @village.book_festival() catch refusal { @explain(refusal) }
+  @village.book_festival() catch refusal { @refuse(@explanation(refusal)) }
 }
 
 pub fn App.call_off_festival(edit self) {
@@ -175,7 +169,7 @@ pub fn App.call_off_festival(edit self) {
     identical(@village, old @village)
   }
 
-  @village.call_off_festival() catch refusal { @explain(refusal) }
+  @village.call_off_festival() catch refusal { @refuse(@explanation(refusal)) }
 }
 
 pub fn App.repair(edit self) {
@@ -186,39 +180,17 @@ pub fn App.repair(edit self) {
       and @village.stall(chosen).condition() == :sound)
 
   owner = @selected() else {
-    @notice = "There's no stall here to repair."
+    @refuse("There's no stall here to repair.")
     return
   }
 
-  @village.repair(owner) catch refusal { @explain(refusal) }
+  @village.repair(owner) catch refusal { @refuse(@explanation(refusal)) }
 }
 
-pub fn App.notify(edit self, notice: Str) { @notice = notice }
+fn App.refuse(edit self, take explanation: Text) { @notices.post(:refused(explanation)) }
 
-pub fn App.record_save(edit self) {
-  if @save_failure.take() is some(failure) and @notice == failure { @dismiss_notice() }
-}
-
-pub fn App.record_failed_save(edit self, reason: Str) {
-  @dismiss_notice()
-  @notice = "Couldn't save: {reason}."
-  @save_failure = @notice
-}
-
-pub fn App.dismiss_notice(edit self) {
-  @notice.clear()
-  @notices_dismissed += 1
-  @was_notice_shown = false
-}
-
-pub fn App.record_notice_shown(edit self) { @was_notice_shown = true }
-
-pub fn App.dismiss_notice_if_shown(edit self) {
-  if @was_notice_shown { @dismiss_notice() }
-}
-
-fn App.explain(edit self, refusal: Refusal) {
-  @notice = match refusal {
+fn App.explanation(self, refusal: Refusal) -> Text {
+  match refusal {
     :costs(price) => "That costs {price}p, and the toll box holds {@village.toll()}p."
     :already_booked => "One festival at a time. The musicians are busy."
     :none_booked => "No festival is booked."

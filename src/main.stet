@@ -82,9 +82,12 @@ fn play(take app: App, file: VillageFile?, farewell: Str) -> u8 {
     return io.report(1, "follow-one-coin: can't use the terminal: {e}")
   }
 
-  if file is some(kept) and app.save_failure is some(failure) { complain(kept.path, failure) }
+  if file is some(kept) and app.notices.save_failure is some(failure) {
+    complain(kept.path, failure)
+  }
+
   match ending {
-    :quit if app.save_failure is not none => 1
+    :quit if app.notices.save_failure is not none => 1
     :quit => {
       Console.print(farewell)
       0

@@ -16,12 +16,10 @@ import ./village { Village }
 import ./village_file { VillageFile }
 
 const tick = 50ms
-const notice_time = 4s
 const least_columns = 80
 const least_rows = 24
 const sidebar_width = 28
 const widest_scene = 76
-const saved_notice = "Saved."
 
 const page_shortcuts: List<(Char, Page)> = [
   ('c', :coins),
@@ -79,9 +77,7 @@ pub fn show(edit game: App, file: VillageFile?) {
 
   ui.with_size((columns, rows) => {
     is_small = columns < least_columns or rows < least_rows
-
-    // Once a notice has left the screen, it stays gone.
-    if is_small or game.page != :market { game.dismiss_notice_if_shown() }
+    game.notices.expire(is_on_screen: game.page == :market and not is_small)
     if is_small { return small_window(edit game, file) }
 
     header(game)
@@ -93,7 +89,7 @@ pub fn show(edit game: App, file: VillageFile?) {
       }
       :almanac => {
         almanac_page.show(game.village, columns)
-        if game.save_failure is some(failure) { ui.label(failure, style: look.alarm) }
+        if game.notices.save_failure is some(failure) { ui.label(failure, style: look.alarm) }
         key_line([("↑↓", "scroll"), ("enter", "back to the market")])
       }
       :coins => {
@@ -137,7 +133,7 @@ fn small_window(edit game: App, file: VillageFile?) {
 fn leaving_page(edit game: App, file: VillageFile?) {
   will_save = file is not none and game.page == :leaving
   ui.spacer()
-  if game.page == :leaving_anyway and game.save_failure is some(failure) {
+  if game.page == :leaving_anyway and game.notices.save_failure is some(failure) {
     ui.text("Leave anyway? {failure}", style: look.alarm, align: :center)
   } else if will_save {
     ui.text("Leave the village? It will be saved.", align: :center)
@@ -160,14 +156,15 @@ fn leaving_page(edit game: App, file: VillageFile?) {
 pub fn try_to_save(edit game: App, file: VillageFile?) -> Bool {
   claim before VillageFile.save(_, progress) { identical(progress, (old game).progress()) }
   claim result == (VillageFile.save returned _)
+  claim identical(game.village, old game.village)
 
   kept = file else return false
   kept.save(game.progress()) catch trouble {
-    game.record_failed_save(trouble.reason)
+    game.notices.post(:save_failed(trouble.reason))
     return false
   }
 
-  game.record_save()
+  game.notices.withdraw_save_failure()
   true
 }
 
@@ -211,7 +208,7 @@ fn market_page(edit game: App, file: VillageFile?, columns: Size) {
   })
 
   lines(news_lines(game.village))
-  status_line(edit game)
+  status_line(game)
   key_line([
     ("enter", "move"),
     ("1-7", "days"),
@@ -270,20 +267,9 @@ fn news_lines(town: Village) -> List<List<Run>> {
   ])
 }
 
-fn status_line(edit game: App) {
-  if not game.notice.is_empty() {
-    ui.label(game.notice, style: if game.notice == saved_notice { look.gold } else { look.alarm })
-    game.record_notice_shown()
-
-    // Each notice has a timer of its own, so that it gets its full time.
-    if ui.after("notice {game.notices_dismissed}", notice_time) { game.dismiss_notice() }
-
-    // It answers the last key, so the next one takes it down before doing its own job.
-    // A character that's typed with Alt doesn't even do that.
-    ui.intercept_keys(event => {
-      if not (event is :key(:char(_), mods) and mods.has_alt) { game.dismiss_notice() }
-      false
-    })
+fn status_line(game: App) {
+  if game.notices.current is some(notice) {
+    ui.label(notice.words(), style: notice.style())
   } else if game.carried is some(owner) {
     ui.label(
       "Choose a pitch for {owner.title}'s stall, and press Enter. Esc leaves it be.",
@@ -324,9 +310,9 @@ fn steward_keys(edit game: App) {
 fn save_key(edit game: App, file: VillageFile?) {
   if not ui.is_pressed(:char('s')) { return }
   if file is none {
-    game.notify("This village isn't saved.")
+    game.notices.post(:refused("This village isn't saved."))
   } else if try_to_save(edit game, file) {
-    game.notify(saved_notice)
+    game.notices.post(:saved)
   }
 }
 
