@@ -13,6 +13,7 @@ import ./app { App }
 import ./keyboard { Keyboard }
 import ./ledger { Coin, Ledger }
 import ./output
+import ./saving
 import ./stall { Stall }
 import ./view
 import ./village { Village }
@@ -71,7 +72,7 @@ fn run_and_save(edit app: App, file: VillageFile?, screen: terminal.Screen) -> u
   }
 
   // This comes before the terminal is put back, so that a second Ctrl-C can't cut it off.
-  if ending == :interrupted { _ = as_cleanup(() => view.try_to_save(edit app, file)) }
+  if ending == :interrupted { _ = as_cleanup(() => saving.try_to_save(edit app, file)) }
   output.finish()
   ending
 }

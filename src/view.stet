@@ -10,6 +10,7 @@ import ./coin_page
 import ./help_page
 import ./ledger { Ledger }
 import ./look { run }
+import ./saving
 import ./scene
 import ./sidebar
 import ./village { Village }
@@ -107,12 +108,8 @@ pub fn show(edit game: App, file: VillageFile?) {
     page_keys(edit game)
   })
 
-  // Ctrl-Z saves before it suspends the game, since a hung terminal can trap it there.
   // This comes last, since it costs a pass of the view for each key that gets this far.
-  ui.on_event(event => {
-    if event is :key(:char('z'), :ctrl) { _ = try_to_save(edit game, file) }
-    false
-  })
+  saving.save_before_suspending(edit game, file)
 }
 
 // All that a player can do here is leave.
@@ -144,28 +141,12 @@ fn leaving_page(edit game: App, file: VillageFile?) {
   ui.spacer()
   key_line([("q", "leave"), ("esc", "stay")], wraps: true)
   if ui.is_pressed(:char('q')) {
-    if will_save and not try_to_save(edit game, file) {
+    if will_save and not saving.try_to_save(edit game, file) {
       game.turn_to(:leaving_anyway)
     } else {
       ui.quit()
     }
   }
-}
-
-// Returns whether the game was saved.
-pub fn try_to_save(edit game: App, file: VillageFile?) -> Bool {
-  claim before VillageFile.save(_, progress) { identical(progress, (old game).progress()) }
-  claim result == (VillageFile.save returned _)
-  claim identical(game.village, old game.village)
-
-  kept = file else return false
-  kept.save(game.progress()) catch trouble {
-    game.notices.post(:save_failed(trouble.reason))
-    return false
-  }
-
-  game.notices.withdraw_save_failure()
-  true
 }
 
 fn header(game: App) {
@@ -222,10 +203,10 @@ fn market_page(edit game: App, file: VillageFile?, columns: Size) {
   clock_keys(edit game)
   stall_keys(edit game)
   steward_keys(edit game)
-  save_key(edit game, file)
+  saving.save_key(edit game, file)
 
   // Only the end of a season can have turned the page so far.
-  if game.page == :almanac { _ = try_to_save(edit game, file) }
+  if game.page == :almanac { _ = saving.try_to_save(edit game, file) }
 }
 
 // Market days are in brackets, and today is underlined.
@@ -305,15 +286,6 @@ fn steward_keys(edit game: App) {
   if ui.is_pressed(:char('f')) { game.book_festival() }
   if ui.is_pressed(:char('x')) { game.call_off_festival() }
   if ui.is_pressed(:char('r')) { game.repair() }
-}
-
-fn save_key(edit game: App, file: VillageFile?) {
-  if not ui.is_pressed(:char('s')) { return }
-  if file is none {
-    game.notices.post(:refused("This village isn't saved."))
-  } else if try_to_save(edit game, file) {
-    game.notices.post(:saved)
-  }
 }
 
 // A page's own key leads back to the market.
