@@ -3,6 +3,7 @@ import extra/term_ui as ui
 import extra/tui { Run, Style }
 import ./almanac { Figures }
 import ./calendar { season_days, week_days }
+import ./key_hints
 import ./ledger { coin_count }
 import ./look { run }
 import ./story
@@ -15,7 +16,7 @@ const most_stars = 3
 // A speed that fills the chart.
 const top_speed = 5.0
 
-pub fn show(town: Village, columns: Size) {
+pub fn show(town: Village, save_failure: Text?, columns: Size) {
   weeks = town.almanac.periods(week_days).filter(week => week.days == week_days)
   shown = weeks.last_items((columns / 2 - 2) / bar_width)
   ui.row(() => {
@@ -40,6 +41,9 @@ pub fn show(town: Village, columns: Size) {
       ui.styled_text(report(number * season_days, seasons[number]), wraps: false)
     })
   })
+
+  if save_failure is some(failure) { ui.label(failure, style: look.alarm) }
+  key_hints.show([("↑↓", "scroll"), ("enter", "back to the market")])
 }
 
 data Bar { share: F64, caption: Text, style: Style }

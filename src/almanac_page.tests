@@ -21,8 +21,8 @@ fn tended(seed: Int, markets: [Weekday], days: Size) -> Village {
 }
 
 fn page(town: Village) -> Text {
-  var session = ui.Session.new((80, 22))
-  session.render((edit provider) => with ui.View = edit provider { show(town, 80) }).text()
+  var session = ui.Session.new((80, 23))
+  session.render((edit provider) => with ui.View = edit provider { show(town, none, 80) }).text()
 }
 
 fn summer_report(town: Village) -> Text {

@@ -4,6 +4,7 @@ import extra/tui { Run }
 import ./app { App }
 import ./calendar
 import ./folk { Good }
+import ./key_hints
 import ./ledger { CoinId, coin_count }
 import ./look { run }
 import ./sidebar
@@ -24,6 +25,12 @@ pub fn show(edit game: App) {
     })
   })
 
+  key_hints.show([
+    ("↑↓", "choose"),
+    ("enter", "mark"),
+    ("tab", "scroll its history"),
+    ("esc", "back"),
+  ])
   if ui.is_pressed(:enter) or ui.is_pressed(:char('m')) {
     game.mark(game.browsed)
     game.turn_to(:market)

@@ -3,6 +3,7 @@ import extra/term_ui as ui
 import extra/tui { Run }
 import ./app { App }
 import ./folk { Person }
+import ./key_hints
 import ./ledger { coin_count }
 import ./look { run }
 import ./scene
@@ -46,6 +47,8 @@ pub fn show(game: App) {
 
     ui.column(() => for pairs in keys { ui.styled_text(key_row(pairs), wraps: false) })
   })
+
+  key_hints.show([("enter", "go to the market"), ("?", "this page"), ("q", "quit")])
 }
 
 fn key_row(pairs: [(Str, Text)]) -> List<Run> {

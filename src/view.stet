@@ -8,6 +8,8 @@ import ./app { App, Page }
 import ./calendar { Weekday }
 import ./coin_page
 import ./help_page
+import ./key_hints
+import ./leaving_page
 import ./ledger { Ledger }
 import ./look { run }
 import ./saving
@@ -84,25 +86,10 @@ pub fn show(edit game: App, file: VillageFile?) {
     header(game)
     match game.page {
       :market => market_page(edit game, file, columns)
-      :help => {
-        help_page.show(game)
-        key_line([("enter", "go to the market"), ("?", "this page"), ("q", "quit")])
-      }
-      :almanac => {
-        almanac_page.show(game.village, columns)
-        if game.notices.save_failure is some(failure) { ui.label(failure, style: look.alarm) }
-        key_line([("↑↓", "scroll"), ("enter", "back to the market")])
-      }
-      :coins => {
-        coin_page.show(edit game)
-        key_line([
-          ("↑↓", "choose"),
-          ("enter", "mark"),
-          ("tab", "scroll its history"),
-          ("esc", "back"),
-        ])
-      }
-      :leaving | :leaving_anyway => leaving_page(edit game, file)
+      :help => help_page.show(game)
+      :almanac => almanac_page.show(game.village, game.notices.save_failure, columns)
+      :coins => coin_page.show(edit game)
+      :leaving | :leaving_anyway => leaving_page.show(edit game, file)
     }
 
     page_keys(edit game)
@@ -115,7 +102,7 @@ pub fn show(edit game: App, file: VillageFile?) {
 // All that a player can do here is leave.
 fn small_window(edit game: App, file: VillageFile?) {
   if game.page is :leaving | :leaving_anyway {
-    leaving_page(edit game, file)
+    leaving_page.show(edit game, file)
     back_keys(edit game)
     return
   }
@@ -124,29 +111,6 @@ fn small_window(edit game: App, file: VillageFile?) {
     "The village needs a window of {least_columns} by {least_rows}. It will wait, or q quits."
   )
   if ui.is_pressed(:char('q')) { game.turn_to(:leaving) }
-}
-
-// It asks first, since q is next to the keys for market days. The lines wrap in a small window.
-fn leaving_page(edit game: App, file: VillageFile?) {
-  will_save = file is not none and game.page == :leaving
-  ui.spacer()
-  if game.page == :leaving_anyway and game.notices.save_failure is some(failure) {
-    ui.text("Leave anyway? {failure}", style: look.alarm, align: :center)
-  } else if will_save {
-    ui.text("Leave the village? It will be saved.", align: :center)
-  } else {
-    ui.text("Leave the village? It isn't saved.", align: :center)
-  }
-
-  ui.spacer()
-  key_line([("q", "leave"), ("esc", "stay")], wraps: true)
-  if ui.is_pressed(:char('q')) {
-    if will_save and not saving.try_to_save(edit game, file) {
-      game.turn_to(:leaving_anyway)
-    } else {
-      ui.quit()
-    }
-  }
 }
 
 fn header(game: App) {
@@ -190,7 +154,7 @@ fn market_page(edit game: App, file: VillageFile?, columns: Size) {
 
   lines(news_lines(game.village))
   status_line(game)
-  key_line([
+  key_hints.show([
     ("enter", "move"),
     ("1-7", "days"),
     ("f", "festival"),
@@ -311,9 +275,4 @@ fn clock_keys(edit game: App) {
   if game.carried is none and ui.is_pressed(:char('.')) { game.step() }
   if ui.is_pressed(:char('+')) or ui.is_pressed(:char('=')) { game.change_pace(1) }
   if ui.is_pressed(:char('-')) { game.change_pace(-1) }
-}
-
-fn key_line(keys: [(Str, Str)], wraps: Bool = false) {
-  runs = keys.flat_map(((key, use)) => [run(key, look.strong), run(" {use}  ", look.faint)])
-  ui.styled_text(runs, wraps)
 }
