@@ -1,8 +1,11 @@
 // Plays a game through the view, with no terminal.
 import extra/term_ui as ui
 import ../app { App }
+import ../calendar
 import ../keyboard
+import ../ledger { Coin }
 import ../view
+import ../village { Village }
 import ../village_file { VillageFile }
 
 // How often the game's clock ticks.
@@ -45,4 +48,11 @@ pub fn Player.wait(edit self, time: Duration) {
     @session.advance(tick)
     _ = @screen()
   }
+}
+
+// Villages have no `==`, so they're compared by their coins' histories four weeks on.
+pub fn future(take town: Village) -> List<Coin> {
+  end = town.day + calendar.season_days
+  while town.day < end { town.advance() }
+  town.ledger.coins
 }
