@@ -76,14 +76,16 @@ pub proof fn resumes_as_it_was(game: App) {
 
 pub fn App.is_running(self) -> Bool { @page == :market and not @is_paused and @carried is none }
 
-pub fn App.tick(edit self) {
+// Returns whether this ended a season.
+pub fn App.tick(edit self) -> Bool {
   claim identical(@village, old @village) or identical(@village, (old @village).advanced())
 
-  if Beats.of(@beats + @pace.beats_per_tick) is some(beats) { @beats = beats } else { @step() }
+  @beats = Beats.of(@beats + @pace.beats_per_tick) else return @step()
+  false
 }
 
-// Each season ends with a look at the almanac.
-pub fn App.step(edit self) {
+// Returns whether this ended a season, in which case it has turned to the almanac.
+pub fn App.step(edit self) -> Bool {
   // What happens next depends on the village alone, and not on what's marked or selected.
   claim identical(@village, (old @village).advanced())
 
@@ -92,6 +94,7 @@ pub fn App.step(edit self) {
   @beats = 0
   @village.advance()
   if ends_season { @turn_to(:almanac) }
+  ends_season
 }
 
 pub fn App.turn_to(edit self, page: Page) {

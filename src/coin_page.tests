@@ -43,7 +43,7 @@ fn busy_game(years: Size) -> Player {
       game.repair()
       game.book_festival()
       for _ in 0..20 {
-        if game.page == :market { game.step() }
+        if game.page == :market { _ = game.step() }
       }
     }
 

@@ -19,19 +19,23 @@ const widest_scene = 76
 
 pub fn show(edit game: App, file: VillageFile?, columns: Size) {
   draw(game, columns)
-  clock_keys(edit game)
+  has_season_ended = pass_time(edit game)
+  if has_season_ended { _ = saving.try_to_save(edit game, file) }
+  pace_keys(edit game)
   stall_keys(edit game)
   steward_keys(edit game)
   saving.save_key(edit game, file)
-
-  // Only the end of a season can have turned the page so far.
-  if game.page == :almanac { _ = saving.try_to_save(edit game, file) }
 }
 
-fn clock_keys(edit game: App) {
-  if game.is_running() and ui.every("tick", tick) { game.tick() }
+// Time passes by the clock, or by the key for one step. Returns whether that ended a season.
+fn pass_time(edit game: App) -> Bool {
+  if game.is_running() and ui.every("tick", tick) { return game.tick() }
+  if game.carried is none and ui.is_pressed(:char('.')) { return game.step() }
+  false
+}
+
+fn pace_keys(edit game: App) {
   if ui.is_pressed(:char(' ')) { game.toggle_pause() }
-  if game.carried is none and ui.is_pressed(:char('.')) { game.step() }
   if ui.is_pressed(:char('+')) or ui.is_pressed(:char('=')) { game.change_pace(1) }
   if ui.is_pressed(:char('-')) { game.change_pace(-1) }
 }

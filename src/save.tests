@@ -26,7 +26,7 @@ type Act =
 fn perform(edit game: App, act: Act) {
   match act {
     :wait(steps) => take_steps(edit game, steps)
-    :tick => game.tick()
+    :tick => _ = game.tick()
     :select(to) => select(edit game, to)
     :carry => game.pick_up_or_put_down()
     :toggle(weekday) => game.toggle_market_day(weekday)

@@ -10,9 +10,9 @@ import ./ledger { Ledger }
 import ./look
 import ./market_page
 import ./saving
+import ./scene
 import ./village { Village }
 import ./village_file { VillageFile }
-import ./scene
 
 const least_columns = 80
 const least_rows = 24

@@ -32,7 +32,7 @@ fn old_game() -> Player {
   var player = Player.new()
   while calendar.year(player.game.village.day) < 70 {
     if player.game.village.toll() > village.festival_cost { player.game.book_festival() }
-    player.game.step()
+    _ = player.game.step()
   }
 
   player.game.turn_to(:market)

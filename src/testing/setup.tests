@@ -30,9 +30,9 @@ pub fn select(edit game: App, pitch: Pitch) {
 }
 
 pub fn take_steps(edit game: App, count: Size) {
-  for _ in 0..count { game.step() }
+  for _ in 0..count { _ = game.step() }
 }
 
 pub fn step_until(edit game: App, is_done: fn(Village) -> Bool) {
-  while not is_done(game.village) { game.step() }
+  while not is_done(game.village) { _ = game.step() }
 }
