@@ -49,75 +49,52 @@ Options is cli.Cli { seed as "--seed N", village as "--village FILE" }
 // terminal, the runtime takes just over five seconds more, and the two must come to less than ten.
 const time_to_stop = 4s
 
-// Takes over the terminal, runs the view until it ends, and then puts the terminal back.
-fn run_on_screen(edit app: App, file: VillageFile?) -> ui.Ending {
-  (ending, received) = with output.Backlog = output.Unsent.new(), Stdout = output.Interruptible {} {
-    terminal.full_screen(time_to_stop, screen => run_and_save(edit app, file, screen))
-  }
+// What one run of the program plays. A game that has no `file` isn't saved.
+data Sitting { game: App, file: VillageFile?, parting_line: Text }
 
-  // If a signal stopped the program, it exits by that signal once main has returned.
-  if received is some(signal) { Signals.exit_with_signal(signal) }
-  ending
-}
+type StartFailure = no_home | file_refused(path: Path, reason: Text)
 
-fn run_and_save(edit app: App, file: VillageFile?, screen: terminal.Screen) -> ui.Ending {
-  ending = with ScreenIo = screen.io(),
-      ScreenIo = output.CarefulSuspend {},
-      ScreenIo = Keyboard {} {
-    ui.run(
-      edit app,
-      ui.Options { uses_mouse: false },
-      (edit draft, edit provider) => with ui.View = edit provider { view.show(edit draft, file) },
-    )
-  }
-
-  // This comes before the terminal is put back, so that a second Ctrl-C can't cut it off.
-  if ending == :interrupted { _ = as_cleanup(() => saving.try_to_save(edit app, file)) }
-  output.finish()
-  ending
-}
-
-// Returns the exit status. `farewell` is printed if the player quits and all is well.
-fn play(take app: App, file: VillageFile?, farewell: Str) -> u8 {
-  ending = run_on_screen(edit app, file) catch e {
+fn main() -> u8 {
+  options = cli.read<Options>("follow-one-coin") catch e { return cli.report(e) }
+  var sitting = sitting_for(options) catch failure { return report_start_failure(failure) }
+  ending = play_on_terminal(edit sitting.game, sitting.file) catch e {
     return io.report(1, "follow-one-coin: can't use the terminal: {e}")
   }
 
-  if file is some(kept) and app.notices.save_failure is some(failure) {
-    complain(kept.path, failure)
-  }
-
-  match ending {
-    :quit if app.notices.save_failure is not none => 1
-    :quit => {
-      Console.print(farewell)
-      0
-    }
-    :interrupted => 130  // as a shell reports Ctrl-C
-  }
+  report_ending(sitting, ending)
 }
 
-fn play_kept(path: Path, seed: u32?, farewell: Str) -> u8 {
-  (app, file) = resume_or_start(path, seed) catch trouble {
-    complain(path, trouble.reason)
-    return 1
+fn sitting_for(options: Options) -> Sitting {
+  if options.village is some(chosen) {
+    return sitting_kept_in(chosen.path(), options.seed, way_back_to(chosen))
   }
 
-  play(app, take file, farewell)
+  if options.seed is some(seed) {
+    parting_line = "To start this village again, use --seed {seed}."
+    return Sitting { game: App.new(seed), file: none, parting_line }
+  }
+
+  // An empty HOME is invalid, and names no folder either.
+  path = (settings.path("HOME/.follow-one-coin") catch _ { none }) else fail StartFailure.no_home
+  sitting_kept_in(path, none, "To come back to this village, start the game with no options.")
+}
+
+fn sitting_kept_in(path: Path, seed: u32?, parting_line: Str) -> Sitting {
+  (game, file) = resume_or_start(path, seed) catch trouble {
+    fail StartFailure.file_refused(path, trouble.reason)
+  }
+
+  Sitting { game, file, parting_line }
 }
 
 fn resume_or_start(path: Path, seed: u32?) -> (App, VillageFile) {
   (file, found) = village_file.open(path, must_be_new: seed is not none)
   if found is some(progress) { return (App.resume(progress), file) }
-  app = App.new(seed else Random.below(100_000))
+  game = App.new(seed else Random.below(100_000))
 
   // With no terminal the game is about to fail, and shouldn't leave a village behind.
-  if Terminal.is_terminal(:input) and Terminal.is_terminal(:output) { file.save(app.progress()) }
-  (app, file)
-}
-
-fn complain(path: Path, problem: Str) {
-  Log.line("follow-one-coin: {path.display()}: {system.unquoted_line(problem)}")
+  if Terminal.is_terminal(:input) and Terminal.is_terminal(:output) { file.save(game.progress()) }
+  (game, file)
 }
 
 fn way_back_to(file: cli.File) -> Text {
@@ -128,21 +105,65 @@ fn way_back_to(file: cli.File) -> Text {
   "To come back to this village, use --village {shlex.quote("{folder}{name}")}"
 }
 
-fn main() -> u8 {
-  options = cli.read<Options>("follow-one-coin") catch e { return cli.report(e) }
-  if options.village is some(chosen) {
-    return play_kept(chosen.path(), options.seed, way_back_to(chosen))
+// Takes over the terminal until the game ends, and then puts it back.
+fn play_on_terminal(edit game: App, file: VillageFile?) -> ui.Ending {
+  (ending, received) = with output.Backlog = output.Unsent.new(), Stdout = output.Interruptible {} {
+    terminal.full_screen(time_to_stop, screen => {
+      view_ending = run_view(edit game, file, screen)
+
+      // The page that asks whether to leave makes its own save, and this one is for any other
+      // ending. It comes before the terminal is put back, so a second Ctrl-C can't cut it off.
+      if view_ending == :interrupted { _ = as_cleanup(() => saving.try_to_save(edit game, file)) }
+      output.finish()
+      view_ending
+    })
   }
 
-  if options.seed is some(seed) {
-    return play(App.new(seed), none, "To start this village again, use --seed {seed}.")
+  // If a signal stopped the program, it exits by that signal once main has returned.
+  if received is some(signal) { Signals.exit_with_signal(signal) }
+  ending
+}
+
+fn run_view(edit game: App, file: VillageFile?, screen: terminal.Screen) -> ui.Ending {
+  // Each provider wraps the one before it, so the real screen has to come first. The other two
+  // could go in either order, since one changes only `suspend` and the other only `read`.
+  with ScreenIo = screen.io(), ScreenIo = output.CarefulSuspend {}, ScreenIo = Keyboard {} {
+    ui.run(
+      edit game,
+      ui.Options { uses_mouse: false },
+      (edit draft, edit provider) => with ui.View = edit provider { view.show(edit draft, file) },
+    )
   }
+}
 
-  // An empty HOME is invalid, and names no folder either.
-  path = (settings.path("HOME/.follow-one-coin") catch _ { none }) else return io.report(
-    1,
-    "follow-one-coin: HOME names no folder for .follow-one-coin, so use --village FILE",
-  )
+// Returns the exit status.
+fn report_start_failure(failure: StartFailure) -> u8 {
+  match failure {
+    :no_home => io.report(
+      1,
+      "follow-one-coin: HOME names no folder for .follow-one-coin, so use --village FILE",
+    )
+    :file_refused(path, reason) => {
+      complain(path, reason)
+      1
+    }
+  }
+}
 
-  play_kept(path, none, "To come back to this village, start the game with no options.")
+// Returns the exit status.
+fn report_ending(sitting: Sitting, ending: ui.Ending) -> u8 {
+  save_failure = sitting.game.notices.save_failure
+  if sitting.file is some(kept) and save_failure is some(failure) { complain(kept.path, failure) }
+  match ending {
+    :quit if save_failure is not none => 1
+    :quit => {
+      Console.print(sitting.parting_line)
+      0
+    }
+    :interrupted => 130  // as a shell reports Ctrl-C
+  }
+}
+
+fn complain(path: Path, problem: Str) {
+  Log.line("follow-one-coin: {path.display()}: {system.unquoted_line(problem)}")
 }
