@@ -107,7 +107,8 @@ fn way_back_to(file: cli.File) -> Text {
 
 // Takes over the terminal until the game ends, and then puts it back.
 fn play_on_terminal(edit game: App, file: VillageFile?) -> ui.Ending {
-  (ending, received) = with output.Backlog = output.Unsent.new(), Stdout = output.Interruptible {} {
+  (ending, received) = with output.Backlog = output.BacklogState.new(),
+      Stdout = output.Interruptible {} {
     terminal.full_screen(time_to_stop, screen => {
       view_ending = run_view(edit game, file, screen)
 

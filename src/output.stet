@@ -10,17 +10,21 @@ import tasks
 // How long a terminal has to catch up after a signal, before it's given up on.
 const time_to_catch_up = 2s
 
-pub shared port Backlog = Unsent { is_held, hold, release_if_empty, add, take_all, put_back }
+// The bytes that the terminal has yet to take.
+pub shared port Backlog = BacklogState { is_held, hold, release, is_empty, add, take_all, put_back }
 
-pub type Unsent { bytes: List<u8> = [], holds: Bool = true }
+// While the backlog is held, plain writes join it. Once it's released they go to the terminal, and
+// can block.
+pub type BacklogState { bytes: List<u8> = [], holds: Bool = true }
 
-pub fn Unsent.new() -> Unsent { Unsent {} }
-fn Unsent.is_held(self) -> Bool { @holds }
-fn Unsent.hold(edit self) { @holds = true }
-fn Unsent.release_if_empty(edit self) { @holds = not @bytes.is_empty() }
-fn Unsent.add(edit self, bytes: [u8]) { @bytes.extend(bytes) }
-fn Unsent.take_all(edit self) -> List<u8> { replace(edit @bytes, []) }
-fn Unsent.put_back(edit self, bytes: [u8]) { @bytes = concat([bytes, @bytes]) }
+pub fn BacklogState.new() -> BacklogState { BacklogState {} }
+fn BacklogState.is_held(self) -> Bool { @holds }
+fn BacklogState.hold(edit self) { @holds = true }
+fn BacklogState.release(edit self) { @holds = false }
+fn BacklogState.is_empty(self) -> Bool { @bytes.is_empty() }
+fn BacklogState.add(edit self, bytes: [u8]) { @bytes.extend(bytes) }
+fn BacklogState.take_all(edit self) -> List<u8> { replace(edit @bytes, []) }
+fn BacklogState.put_back(edit self, bytes: [u8]) { @bytes = concat([bytes, @bytes]) }
 
 // What's still in the backlog when this provider ends is never sent.
 pub data Interruptible {}
@@ -35,26 +39,41 @@ pub Interruptible is Stdout {
   }
 
   fn write_unbuffered(self, data: [u8], _more_ms: Int) -> Stdout.write_unbuffered {
-    bytes = concat([Backlog.take_all(), data])
-    sent = match Stdout.write_unbuffered(bytes, 0) {
-      :torn(count) => count
-      :canceled | :timed_out => 0
-      outcome => return outcome
-    }
-
-    Backlog.put_back(bytes[sent..])
-    :done
+    Backlog.add(data)
+    send_backlog()
   }
 }
 
+// Waits for the terminal to take the backlog. If that's interrupted, the rest stays there.
+fn send_backlog() -> Stdout.write_unbuffered {
+  bytes = Backlog.take_all()
+  sent = match Stdout.write_unbuffered(bytes, 0) {
+    :torn(count) => count
+    :canceled | :timed_out => 0
+    outcome => return outcome
+  }
+
+  Backlog.put_back(bytes[sent..])
+  :done
+}
+
+// Returns false if the wait was interrupted, and left something in the backlog.
+fn catch_up() -> Bool {
+  _ = send_backlog()
+  Backlog.is_empty()
+}
+
+// The screen has to be left before the program is suspended, so those writes can't wait in the
+// backlog, and may block. That's why `saving.save_before_suspending` saves at Ctrl-Z, before the
+// library calls `suspend`.
 pub data CarefulSuspend {}
 
 pub CarefulSuspend is ScreenIo {
   forward size, palette, is_full_screen, hold, release, draw, write, read, wait_for_resize
 
-  // The screen has to be left before the program stops, which can block. So Ctrl-Z saves first.
   fn suspend(self) -> ScreenIo.suspend {
     if not catch_up() { return :canceled }
+    Backlog.release()
     outcome = ScreenIo.suspend()
     Backlog.hold()
     outcome
@@ -64,13 +83,5 @@ pub CarefulSuspend is ScreenIo {
 // Lets the terminal be put back, unless it's still hung after a signal. That can block, so
 // save the village first.
 pub fn finish() {
-  if not catch_up() { _ = tasks.uncanceled(time_to_catch_up, catch_up) }
-}
-
-// Waits until the terminal has taken the backlog, and then lets plain writes through, which block.
-// Returns false if the wait was interrupted.
-fn catch_up() -> Bool {
-  _ = Stdout.write_unbuffered([], 0)
-  Backlog.release_if_empty()
-  not Backlog.is_held()
+  if catch_up() or tasks.uncanceled(time_to_catch_up, catch_up) { Backlog.release() }
 }
