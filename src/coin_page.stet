@@ -55,7 +55,7 @@ fn biography(town: Village, id: CoinId) {
   trade = story.trade_of(coin)
   ui.label(sidebar.whereabouts(town, id))
   ui.text(
-    "Has paid in {trade.sales.with_noun("sale", "sales")}, and clinched {trade.tight.with_commas()}",
+    "Has paid in {trade.sales.with_noun("sale", "sales")}, and clinched {trade.clinched.with_commas()}",
     style: look.gold,
   )
   ui.label("where the buyer had no coin to spare.", style: look.gold)

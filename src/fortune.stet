@@ -17,7 +17,7 @@ fn Village.neighbors(self, person: Person) -> List<Person> {
 }
 
 // After a market, people judge the times by their own takings and by their neighbors' faces.
-fn Village.take_stock(edit self) {
+fn Village.update_nerves(edit self) {
   anxious = Person.all.filter(person => @household(person).mood().is_catching)
   for person in Person.all {
     has_anxious_neighbor = @neighbors(person).any(other => anxious.has(other))

@@ -10,8 +10,8 @@ pub type CoinId = Int where 0 <= it < coin_count
 pub type Amount = Int where 1 <= it <= coin_count
 pub type Holder = villager(Person) | toll_box
 
-// A sale `is_tight` if the buyer had no coin to spare, so that it needed each one that was paid.
-pub type Reason = sale(good: Good, is_tight: Bool) | toll | festival | repair | refund
+// A sale `is_clinched` if the buyer had no coin to spare, so that it needed each one that was paid.
+pub type Reason = sale(good: Good, is_clinched: Bool) | toll | festival | repair | refund
 
 // Payments are numbered from 1, in the order that they were made.
 pub data Payment { number: Int, day: Int, from: Holder, to: Holder, amount: Amount, reason: Reason }

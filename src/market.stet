@@ -15,7 +15,7 @@ fn Village.open_market(edit self) {
 
 fn Village.close_market(edit self) {
   for edit seller in @stalls { seller.close() }
-  @take_stock()
+  @update_nerves()
   @wear_stalls()
   @collect_toll()
   @send_everyone_home()
@@ -339,7 +339,7 @@ fn Village.sell(edit self, buyer: Person, seller: Person) {
 
   price = @stall(seller).price
   hoard = @household(buyer).mood().hoard
-  reason = Reason.sale(seller.good, is_tight: @coins(buyer) == hoard + price)
+  reason = Reason.sale(seller.good, is_clinched: @coins(buyer) == hoard + price)
   @ledger.pay(@day, :villager(buyer), :villager(seller), price, reason, hoard)
   @stalls[Int(seller)].sell_one()
   @households[Int(buyer)].put_away(seller.good)

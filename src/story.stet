@@ -10,18 +10,22 @@ const nicknames: [Str; coin_count] = [
 
 pub fn name(id: CoinId) -> Text { "{nicknames[id]} Penny" }
 
-// The sales that a coin helped to pay for. In a `tight` one, the buyer had no coin to spare.
-pub data Trade { sales: Size = 0, tight: Size = 0, by_good: [Size; good_count] = [0; good_count] }
+// The sales that a coin helped to pay for. In a `clinched` one, the buyer had no coin to spare.
+pub data Trade {
+  sales: Size = 0,
+  clinched: Size = 0,
+  by_good: [Size; good_count] = [0; good_count],
+}
 
 pub fn trade_of(coin: Coin) -> Trade {
   claim result.sales == coin.history.count(payment => payment.reason is :sale(_, _))
-  claim result.tight == coin.history.count(payment => payment.reason is :sale(_, true))
+  claim result.clinched == coin.history.count(payment => payment.reason is :sale(_, true))
 
   var trade = Trade {}
   for payment in coin.history.value {
-    :sale(good, is_tight) = payment.reason else continue
+    :sale(good, is_clinched) = payment.reason else continue
     trade.sales += 1
-    if is_tight { trade.tight += 1 }
+    if is_clinched { trade.clinched += 1 }
     trade.by_good[Int(good)] += 1
   }
 
@@ -56,7 +60,7 @@ test "only sales count as trade" {
   books.pay(2, cleo, ada, 1, :sale(:bread, false), hoard: 2)
   books.pay(3, ada, :toll_box, 1, :toll)
   coin = books.coins[books.purse(:toll_box)[4]]
-  expect trade_of(coin) == Trade { sales: 2, tight: 1, by_good: [1, 1, 0, 0, 0] }
+  expect trade_of(coin) == Trade { sales: 2, clinched: 1, by_good: [1, 1, 0, 0, 0] }
   expect coin.history.map(payment => purpose(payment)) == ["eggs", "bread", "toll"]
   expect days_idle(coin, 10) == 7
 }

@@ -87,9 +87,9 @@ test "a rumor frightens its hearer most, and stops at the stalls next door" {
 test "markets with no sales make people hoard, the sooner if a neighbor is nervous" {
   var village = village_in_rows()
   village.households[Int(Person.ada)].worry(6)
-  village.take_stock()
+  village.update_nerves()
   expect village.moods([:ada, :bram, :cleo]) == [:nervous, :uneasy, :calm]
-  village.take_stock()
+  village.update_nerves()
   expect village.moods([:ada, :bram, :cleo]) == [:frightened, :nervous, :uneasy]
 }
 
@@ -97,7 +97,7 @@ test "good takings calm a seller" {
   var village = village_in_rows()
   village.households[Int(Person.ada)].worry(3)
   for _ in 0..2 { village.stalls[Int(Person.ada)].sell_one() }
-  village.take_stock()
+  village.update_nerves()
   expect village.household(:ada).mood() == :calm
 }
 
@@ -105,7 +105,7 @@ test "a seller who had nothing to sell isn't worried by selling nothing" {
   var village = village_in_rows()
   while village.stall(:ada).stock > 0 { village.stalls[Int(Person.ada)].sell_one() }
   village.open_market()
-  for _ in 0..2 { village.take_stock() }
+  for _ in 0..2 { village.update_nerves() }
   expect village.moods([:ada, :bram]) == [:calm, :uneasy]
 }
 
