@@ -12,7 +12,7 @@ pub fn for_village(town: Village) -> Text {
   markets = Weekday.all.count(weekday => town.is_market_day(weekday))
   hoarded = hoarded_coins(town)
   on_shelves = Person.all.sum(person => town.stall(person).stock)
-  can_celebrate = town.toll() >= village.festival_cost and not town.is_festival_booked()
+  can_celebrate = town.toll() >= village.festival_cost and not town.is_festival_today_or_later()
   is_short = town.almanac.last(week_days).climate().stars < 3
 
   if markets == 0 {

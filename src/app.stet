@@ -166,8 +166,8 @@ pub fn App.book_festival(edit self) {
 }
 
 pub fn App.call_off_festival(edit self) {
-  claim if (old @village).is_festival_ahead() {
-    not @village.is_festival_booked()
+  claim if (old @village).is_festival_yet_to_open() {
+    not @village.is_festival_today_or_later()
   } else {
     identical(@village, old @village)
   }

@@ -11,11 +11,11 @@ pub fn passes(town: Village) -> Bool {
     and town.almanac.could_cover(town.day + Int(town.phase == :resting), coin_moves)
     and not (town.phase is :trading(turns) and turns > town.turns_today())
     and Person.all.all(person => town.household(person).person == person)
-    and (not town.is_festival_ahead() or is_a_full_band(town.musicians))
+    and (not town.is_festival_yet_to_open() or is_a_full_band(town.musicians))
 }
 
 fn is_a_full_band(musicians: [Person]) -> Bool {
-  musicians.size == village.festival_cost and Set.of(musicians).size == musicians.size
+  musicians.size == village.musician_count and Set.of(musicians).size == musicians.size
 }
 
 // A history that has lost its beginning is still a chain, but from someone else.

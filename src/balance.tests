@@ -40,7 +40,9 @@ fn spend_toll(edit town: Village, policy: Policy) {
     if policy.repairs and 0 < cost <= town.toll() { town.repair(owner) }
   }
 
-  if policy.festivals and town.toll() >= village.festival_cost and not town.is_festival_booked() {
+  if policy.festivals
+      and town.toll() >= village.festival_cost
+      and not town.is_festival_today_or_later() {
     town.book_festival()
   }
 }

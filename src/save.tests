@@ -59,7 +59,8 @@ test "an older save, with its second festival booked, opens as the same game pla
   var game = App.new(1)
   for act in [Act.celebrate, :wait(30), :wait(30), :celebrate] { perform(edit game, act) }
   var resumed = App.resume(decode(booked_v1).progress)
-  expect resumed.village.is_festival_ahead() and resumed.village.musicians == game.village.musicians
+  expect resumed.village.is_festival_yet_to_open()
+    and resumed.village.musicians == game.village.musicians
   expect saved(resumed) == saved(game)
 
   resumed.call_off_festival()

@@ -4,8 +4,9 @@ part of village
 // No toll is taken while the box holds this many coins, or more after refunds.
 pub const toll_box_room = 8
 
-// Each of this many villagers earns one coin for playing at a festival.
-pub const festival_cost = 4
+pub const musician_count = 4
+const musician_fee = 1
+pub const festival_cost = musician_count * musician_fee
 
 const festival_cheer = 5
 const festival_extra_turns = 4
@@ -70,9 +71,10 @@ spec fn is_kept_or_paid_for_music(before: Coin, after: Coin, day: Int) -> Bool {
 
 // The poorest are hired at once, and the festival is the next day.
 pub fn Village.book_festival(edit self) {
-  claim succeeds == ((old self).toll() >= festival_cost and not (old self).is_festival_booked())
+  claim succeeds
+    == ((old self).toll() >= festival_cost and not (old self).is_festival_today_or_later())
   claim if succeeds {
-    @toll() == (old self).toll() - festival_cost and @is_festival_booked()
+    @toll() == (old self).toll() - festival_cost and @is_festival_today_or_later()
   }
 
   claim if succeeds { @festival_day is some(day) and day == @day + 1 }
@@ -105,9 +107,9 @@ pub fn Village.book_festival(edit self) {
 
   claim if fails { identical(self, old self) }
 
-  if @is_festival_booked() { fail Refusal.already_booked }
+  if @is_festival_today_or_later() { fail Refusal.already_booked }
   if @toll() < festival_cost { fail Refusal.costs(festival_cost) }
-  hired = copy @poorest_first()[..festival_cost]
+  hired = copy @poorest_first()[..musician_count]
   prove every other: Person {
     hired.has(other) or every paid in hired { @coins(paid) <= @coins(other) }
   }
@@ -117,7 +119,7 @@ pub fn Village.book_festival(edit self) {
     invariant @toll() == (old self).toll() - at
 
     prove not hired[..at].has(person)
-    @ledger.pay(@day, :toll_box, :villager(person), 1, :festival)
+    @ledger.pay(@day, :toll_box, :villager(person), musician_fee, :festival)
   }
 
   proof ledger.coins_add_up(old @ledger)
@@ -180,8 +182,8 @@ pub fn Village.call_off_festival(edit self) {
     festival_day: @festival_day,
   })
 
-  if not @is_festival_booked() { fail Refusal.none_booked }
-  if not @is_festival_ahead() { fail Refusal.too_late }
+  if not @is_festival_today_or_later() { fail Refusal.none_booked }
+  if not @is_festival_yet_to_open() { fail Refusal.too_late }
   toll_before = @toll()
   for at, musician in copy @musicians {
     invariant every person: Person {
@@ -206,8 +208,8 @@ fn Village.take_refund(edit self, musician: Person) {
   }
 
   hoard = @household(musician).mood().hoard
-  if @coins(musician) > hoard {
-    @ledger.pay(@day, :villager(musician), :toll_box, 1, :refund, hoard)
+  if @coins(musician) >= hoard + musician_fee {
+    @ledger.pay(@day, :villager(musician), :toll_box, musician_fee, :refund, hoard)
   }
 }
 
@@ -220,14 +222,15 @@ pub fn Village.recall_musicians(edit self) {
   }
 }
 
-// This stays true until the festival's day is over, unless it's called off.
-pub fn Village.is_festival_booked(self) -> Bool { @festival_day is some(day) and day >= @day }
+pub fn Village.is_festival_today_or_later(self) -> Bool {
+  @festival_day is some(day) and day >= @day
+}
 
-pub fn Village.is_festival(self) -> Bool { @festival_day == @day }
+pub fn Village.is_festival_today(self) -> Bool { @festival_day == @day }
 
-// One is booked, and hasn't opened yet.
-pub fn Village.is_festival_ahead(self) -> Bool {
-  @is_festival_booked() and (not @is_festival() or @phase == :working)
+// A festival opens when work ends on its day.
+pub fn Village.is_festival_yet_to_open(self) -> Bool {
+  @is_festival_today_or_later() and (not @is_festival_today() or @phase == :working)
 }
 
 fn Village.celebrate(edit self) {

@@ -125,7 +125,7 @@ fn header(game: App) {
 fn time_of_day(town: Village) -> Text {
   match town.phase {
     :working => "at work"
-    :trading(turns) => (if town.is_festival() { "festival " } else { "market " })
+    :trading(turns) => (if town.is_festival_today() { "festival " } else { "market " })
       + "▪".repeat(turns)
       + "·".repeat(town.turns_today() - turns)
     :resting => "nightfall"

@@ -159,7 +159,7 @@ pub fn Village.move_stall(edit self, person: Person, to: Pitch) {
 }
 
 pub fn Village.turns_today(self) -> Size {
-  if @is_festival() { market_turns + festival_extra_turns } else { market_turns }
+  if @is_festival_today() { market_turns + festival_extra_turns } else { market_turns }
 }
 
 // Moves on to the next phase of the day, or the next turn of a market.
@@ -193,8 +193,9 @@ pub fn Village.advance(edit self) {
 
   // A market opens on a market day or a festival, and closes after six turns, or a festival's ten.
   claim match old @phase {
-    :working if @is_festival() or @is_market_day(calendar.weekday(@day)) => @phase == :trading(0)
-    :trading(turns) if turns < (if @is_festival() { 10 } else { 6 }) =>
+    :working if @is_festival_today() or @is_market_day(calendar.weekday(@day)) =>
+      @phase == :trading(0)
+    :trading(turns) if turns < (if @is_festival_today() { 10 } else { 6 }) =>
       @phase is :trading(next) and next == turns + 1
     :working | :trading(_) => @phase == :resting
     :resting => @phase == :working
@@ -256,8 +257,8 @@ pub fn Village.advanced(self) -> Village {
 }
 
 fn Village.work(edit self) {
-  if @is_festival() { @celebrate() }
-  has_market = @is_festival() or @is_market_day(calendar.weekday(@day))
+  if @is_festival_today() { @celebrate() }
+  has_market = @is_festival_today() or @is_market_day(calendar.weekday(@day))
   for i in 0..person_count { @stalls[i].work(has_market, @households[i].has_supplies()) }
   if has_market { @open_market() } else { @rest() }
 }
