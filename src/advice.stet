@@ -4,13 +4,9 @@ import ./folk { Person }
 import ./ledger { coin_count }
 import ./village { Village }
 
-pub fn hoarded_coins(town: Village) -> Size {
-  Person.all.sum(person => min(town.coins(person), town.household(person).mood().hoard))
-}
-
 pub fn for_village(town: Village) -> Text {
   markets = Weekday.all.count(weekday => town.is_market_day(weekday))
-  hoarded = hoarded_coins(town)
+  hoarded = Person.all.sum(person => town.hoarded_coins(person))
   on_shelves = Person.all.sum(person => town.stall(person).stock)
   can_celebrate = town.toll() >= village.festival_cost and not town.is_festival_today_or_later()
   is_short = town.almanac.last(week_days).climate().stars < 3

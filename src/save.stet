@@ -40,7 +40,7 @@ pub fn decode(contents: [u8]) -> Save {
   }
 
   var save = bytes.try_decode<Save>(unsealed(contents)) else fail Flaw.impossible
-  save.progress.village.recall_musicians()
+  save.progress.village.upgrade_from_older_save()
   if not audit.passes(save.progress.village) { fail Flaw.impossible }
   save
 }

@@ -76,7 +76,7 @@ fn villager(town: Village, person: Person) -> List<List<Run>> {
   shown = town.stall(person)
   tally = shown.tally
   condition = shown.condition()
-  hoard = min(town.coins(person), home.mood().hoard)
+  hoard = town.hoarded_coins(person)
   var lines: List<List<Run>> = [
     [
       run("{person.title}, {person.good.trade}  ", look.strong),

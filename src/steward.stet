@@ -213,15 +213,6 @@ fn Village.take_refund(edit self, musician: Person) {
   }
 }
 
-// Older saves name the musicians only in the news. A day has too little of that to push a booking
-// out before its festival opens.
-pub fn Village.recall_musicians(edit self) {
-  if not @musicians.is_empty() { return }
-  for item in @news {
-    if item.event is :festival_booked(hired) { @musicians = hired }
-  }
-}
-
 pub fn Village.is_festival_today_or_later(self) -> Bool {
   @festival_day is some(day) and day >= @day
 }

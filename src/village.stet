@@ -14,7 +14,7 @@ import ./shopper { Note, Shopper }
 import ./square { Pitch, Square, distance, well }
 import ./stall { Stall }
 
-part market, fortune, steward
+part market, fortune, steward, upgrade
 
 // In one turn of a market, each shopper can walk one pitch and buy one item.
 const market_turns = 6
@@ -121,6 +121,11 @@ spec fn is_one_payment(
     and every id in 0..coin_count {
       ledger.is_kept_or_paid(was.coins[id], now.coins[id], payment)
     }
+}
+
+// A mood may call for a larger hoard than the purse holds.
+pub fn Village.hoarded_coins(self, person: Person) -> Size {
+  min(@coins(person), @household(person).mood().hoard)
 }
 
 // A hoard is made of the coins that have lain longest in the purse.
