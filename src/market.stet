@@ -313,10 +313,6 @@ fn Village.sell(edit self, buyer: Person, seller: Person) {
   proved require @household(buyer).kept(seller.good) < household.max_kept
 
   // One item goes one way, and the price on the sign goes the other.
-  claim @stall(seller).stock == (old self).stall(seller).stock - 1
-  claim @household(buyer).kept(seller.good) == (old self).household(buyer).kept(seller.good) + 1
-  claim @coins(buyer) == (old self).coins(buyer) - (old self).stall(seller).price
-  claim @coins(seller) == (old self).coins(seller) + (old self).stall(seller).price
   claim is_sale(old self, self, buyer, seller)
   claim keeps_toll_and_prices(old self, self)
   claim ledger.keeps_histories(old @ledger, @ledger)

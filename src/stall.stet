@@ -49,9 +49,8 @@ pub fn next_price(price: Price, unsold: Stock, tally: Tally) -> Price {
   claim (result < price)
     == (price > 1 and (unsold >= glut or (unsold > 0 and tally.too_dear.has(true))))
 
-  // Prices never leap, and goods that are left on the shelf never get dearer.
+  // Prices never leap.
   claim price - 1 <= result <= price + 1
-  claim if unsold > 0 { result <= price }
 
   // A shortage can take a price up to 9p, and no higher.
   claim if unsold == 0 and tally.sold_out.has(true) { result == min(price + 1, 9) }

@@ -59,14 +59,14 @@ spec fn gain(before: Village, after: Village, person: Person) -> Int {
 // What they were paid at the latest booking.
 spec fn Village.fee(self, person: Person) -> Int { @musicians.count(hired => hired == person) }
 
-spec fn is_kept_or_paid_for_music(before: Coin, after: Coin, day: Int) -> Bool {
+// The coin is untouched, or it has moved in one payment of 1p, on this day and for this reason.
+spec fn is_kept_or_paid_singly(before: Coin, after: Coin, day: Int, reason: Reason) -> Bool {
   if after.holder == before.holder { return after.history.value == before.history.value }
   payment = after.history.last() else return false
-  before.holder == :toll_box
-    and after.history.value == before.history.value + [payment]
+  after.history.value == before.history.value + [payment]
     and payment.day == day
     and payment.amount == 1
-    and payment.reason == :festival
+    and payment.reason == reason
 }
 
 // The poorest are hired at once, and the festival is the next day.
@@ -102,7 +102,9 @@ pub fn Village.book_festival(edit self) {
 
   // A coin moves only from the box, and remembers that it paid for a festival.
   claim every id in 0..coin_count {
-    is_kept_or_paid_for_music((old @ledger).coins[id], @ledger.coins[id], @day)
+    (was, now) = ((old @ledger).coins[id], @ledger.coins[id])
+    is_kept_or_paid_singly(was, now, @day, :festival)
+      and (now.holder == was.holder or was.holder == :toll_box)
   }
 
   claim if fails { identical(self, old self) }
@@ -133,16 +135,6 @@ spec fn Village.unhoarded(self, person: Person) -> Int {
   max(@coins(person) - @household(person).mood().hoard, 0)
 }
 
-spec fn is_kept_or_refunded(before: Coin, after: Coin, day: Int) -> Bool {
-  if after.holder == before.holder { return after.history.value == before.history.value }
-  payment = after.history.last() else return false
-  after.holder == :toll_box
-    and after.history.value == before.history.value + [payment]
-    and payment.day == day
-    and payment.amount == 1
-    and payment.reason == :refund
-}
-
 pub fn Village.call_off_festival(edit self) {
   // It works until the festival opens, which is when work ends on its day.
   claim match old @festival_day {
@@ -166,7 +158,9 @@ pub fn Village.call_off_festival(edit self) {
 
   // A coin moves only to the box, and remembers that it was a refund.
   claim every id in 0..coin_count {
-    is_kept_or_refunded((old @ledger).coins[id], @ledger.coins[id], @day)
+    (was, now) = ((old @ledger).coins[id], @ledger.coins[id])
+    is_kept_or_paid_singly(was, now, @day, :refund)
+      and (now.holder == was.holder or now.holder == :toll_box)
   }
 
   // The news says what the box really got, and nothing else changes, not even luck.
