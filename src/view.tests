@@ -55,3 +55,20 @@ test "marking and browsing don't change what happens" {
   expect watched.payment_count > 0 and watched.coins == meddled.coins
   expect future(watcher.game.village) == future(meddler.game.village)
 }
+
+test "the first look in README.md goes as it says" {
+  var player = Player.new()
+  screen = player.press(" " + steps(10))
+  expect screen.lines()[0].contains("Tue 2 Spring, year 1  nightfall")
+  example = [
+    "◆ The Bent Penny",
+    "With Edie",
+    "Has paid in 2 sales",
+    "Spr 2  Dov  → Edie baskets",
+    "Spr 2  Ada  → Dov  eggs",
+  ]
+  for row, line in example { expect screen.lines()[13 + row].trim().ends_with(line) }
+  expect player.press("c").contains("First held by Ada")
+  _ = player.press("qq")
+  expect player.session.has_quit()
+}
